@@ -1,0 +1,15 @@
+# Notes
+
+## Open questions
+- Is the "highest latitude" the farthest north, or the farthest from the equator? It's taken as the farthest north, and `lowest_latitude` gives the farthest south, so a caller can have either.
+- What is "the nearest point" when several are equally near? That's taken as having no single answer. The reason carries one of the points, for a caller to whom any will do.
+- How exact is "exactly opposite"? Longitudes such as 100.1 and 280.1 aren't 180 apart once they're floats, so coordinates within 1e-12 degrees of opposite count too.
+
+## Rules that must always hold
+1. Exactly opposite endpoints are reported as having no unique shortest route, and any other two get one.
+2. Dividing a leg into n parts gives n + 1 points, and the first and last are my endpoints, unchanged.
+3. The nearest point is on the leg itself, and no other point of the leg is nearer.
+4. A crossing is on both legs, and legs that meet are never said to miss each other.
+5. A great-circle leg is the shortest route, and a rhumb leg holds one heading all the way.
+6. No point of a leg is above its highest latitude, and the leg does reach it.
+7. I never get a NaN or an angle that's out of range, even at a pole or across the 180th meridian.
