@@ -1,0 +1,31 @@
+// Places on a sphere of any size.
+
+import ./measures { Latitude, Longitude, OutOfRange }
+
+// Each place has just one Position, so a pole's longitude is always 0.
+pub type Position { pub readonly latitude: Latitude, pub readonly longitude: Longitude }
+  claim if @latitude.degrees.abs() == 90.0 { @longitude.degrees == 0.0 }
+
+Position is Equal
+
+Position is Shown {
+  fn text(self) -> Text { "{@latitude} {@longitude}" }
+}
+
+// Takes degrees north and degrees east.
+pub fn Position.new(latitude: F64, longitude: F64) -> Position fails OutOfRange {
+  claim succeeds == (-90.0 <= latitude <= 90.0 and longitude.is_finite())
+  claim if succeeds { result.latitude.degrees == latitude }
+  claim if succeeds and -90.0 < latitude < 90.0 and -180.0 < longitude <= 180.0 {
+    result.longitude.degrees == longitude
+  }
+
+  parallel = Latitude(latitude)
+  meridian = Longitude(longitude)
+  Position {
+    latitude: parallel,
+    longitude: if latitude.abs() == 90.0 { Longitude(0.0) } else { meridian },
+  }
+}
+
+pub fn Position.is_pole(self) -> Bool { @latitude.degrees.abs() == 90.0 }
