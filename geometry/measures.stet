@@ -2,7 +2,7 @@
 // each is in range however it was made.
 
 // A number that can't stand for what it was given as.
-pub type OutOfRange = latitude(F64) | longitude(F64) | bearing(F64) | length(F64)
+pub type OutOfRange = latitude(F64) | longitude(F64) | bearing(F64) | length(F64) | radius(F64)
 
 OutOfRange is Shown {
   fn text(self) -> LogLine {
@@ -11,6 +11,7 @@ OutOfRange is Shown {
       :longitude(degrees) => "a longitude must be finite, not {degrees}"
       :bearing(degrees) => "a bearing must be finite, not {degrees}"
       :length(meters) => "a length must be finite and at least 0, not {meters} m"
+      :radius(meters) => "a radius must be over 0 and give a finite circumference, not {meters} m"
     }
   }
 }

@@ -29,3 +29,13 @@ pub fn Position.new(latitude: F64, longitude: F64) -> Position fails OutOfRange 
 }
 
 pub fn Position.is_pole(self) -> Bool { @latitude.degrees.abs() == 90.0 }
+
+// How many degrees of longitude `other` lies to the east, the short way around.
+internal fn Position.longitude_gap(self, other: Position) -> F64 {
+  (from, to) = (@longitude.degrees, other.longitude.degrees)
+
+  // Measuring each side from the 180th meridian keeps a small gap across it exact.
+  if to - from > 180.0 { return (to - 180.0) - (from + 180.0) }
+  if to - from < -180.0 { return (to + 180.0) - (from - 180.0) }
+  to - from
+}

@@ -1,0 +1,38 @@
+// How one place looks from another. Working from a leg's own end, and not in axes that are fixed to
+// the sphere, keeps the direction of a very short or a nearly opposite leg accurate.
+
+import vectors { Vec2, vec2 }
+import ./degrees { atan2, cos, sin, sin_cos }
+import ./position { Position }
+
+// A place on the unit sphere, in the axes of an observer who stands on it.
+internal data View {
+  // The part along the observer's horizon, with x to the east and y to the north. At a pole, these
+  // are the directions that hold just short of it on the prime meridian.
+  level: Vec2<F64>,
+  // The part along the line from the sphere's center to the observer.
+  up: F64,
+}
+
+internal fn View.of(target: Position, observer: Position) -> View {
+  (from, to) = (observer.latitude.degrees, target.latitude.degrees)
+  (sin_from, cos_from) = sin_cos(from)
+  (sin_to, cos_to) = sin_cos(to)
+  gap = observer.longitude_gap(target)
+  (sin_gap, cos_gap) = sin_cos(gap)
+
+  // Both forms equal cos_from * sin_to - sin_from * cos_to * cos_gap, which loses its digits when
+  // the places are close together or nearly opposite.
+  north = if cos_gap >= 0.0 {
+    sin(to - from) + 2.0 * sin_from * cos_to * sin(gap / 2.0).powi(2)
+  } else {
+    sin(to + from) - 2.0 * sin_from * cos_to * cos(gap / 2.0).powi(2)
+  }
+
+  View { level: vec2(cos_to * sin_gap, north), up: sin_from * sin_to + cos_from * cos_to * cos_gap }
+}
+
+// The angle between the observer and the place, in degrees at the sphere's center.
+internal fn View.arc(self) -> F64 { atan2(@level.x.hypot(@level.y), @up) }
+
+pub fn arc_between(from: Position, to: Position) -> F64 { View.of(to, from).arc() }

@@ -1,0 +1,25 @@
+// Textbook geometry on unit vectors, to judge the package by. It calls none of the package's
+// geometry, and its angles are in radians.
+
+import sphere { Length, Position, Sphere }
+import vectors { Vec3, vec3 }
+
+// What rounding may add to an angle, in the package and in this model together.
+pub const rounding = 4e-15
+
+// On this sphere, a length in meters is an angle in radians.
+pub fn unit_sphere() -> Sphere { Sphere(Length.from_meters(1.0)) }
+
+pub fn vector(place: Position) -> Vec3<F64> {
+  latitude = place.latitude.degrees.to_radians()
+  longitude = place.longitude.degrees.to_radians()
+  vec3(latitude.cos() * longitude.cos(), latitude.cos() * longitude.sin(), latitude.sin())
+}
+
+pub fn angle(a: Position, b: Position) -> F64 {
+  vector(a).cross(vector(b)).length().atan2(vector(a).dot(vector(b)))
+}
+
+pub fn opposite(place: Position) -> Position {
+  Position(-place.latitude.degrees, place.longitude.degrees + 180.0)
+}

@@ -1,0 +1,47 @@
+// Random places that lean toward where formulas break: the poles, the equator, the 180th meridian,
+// and pairs that are nearly the same or nearly opposite.
+
+import random { Rng }
+import sphere { Position }
+import ./model
+
+pub fn any_place(edit rng: Rng) -> Position {
+  on_grid = Position(45.0 * F64(rng.below(5) - 2), 45.0 * F64(rng.below(8)))
+  match rng.below(4) {
+    0 => on_grid
+    1 => near(edit rng, on_grid)
+    else => ordinary_place(edit rng)
+  }
+}
+
+pub fn ordinary_place(edit rng: Rng) -> Position {
+  Position(170.0 * rng.float() - 85.0, 360.0 * rng.float() - 180.0)
+}
+
+// A place that's often in some special relation to `other`.
+pub fn related_place(edit rng: Rng, other: Position) -> Position {
+  fresh = any_place(edit rng)
+  related = match rng.below(10) {
+    0 => other
+    1 => model.opposite(other)
+    2 => Position(other.latitude.degrees, fresh.longitude.degrees)
+    3 => Position(fresh.latitude.degrees, other.longitude.degrees)
+    4 => Position(fresh.latitude.degrees, other.longitude.degrees + 180.0)
+    else => return fresh
+  }
+
+  if rng.chance(0.3) { related } else { near(edit rng, related) }
+}
+
+pub fn any_pair(edit rng: Rng) -> (Position, Position) {
+  first = any_place(edit rng)
+  (first, related_place(edit rng, first))
+}
+
+pub fn near(edit rng: Rng, place: Position) -> Position {
+  latitude = place.latitude.degrees + nudge(edit rng)
+  Position(latitude.clamp(-90.0, 90.0), place.longitude.degrees + nudge(edit rng))
+}
+
+// Up to a degree either way, with every order of magnitude down to a float's last digit.
+fn nudge(edit rng: Rng) -> F64 { (2.0 * rng.float() - 1.0) * 10.0.powi(-rng.below(16)) }
