@@ -5,9 +5,11 @@ pub module
 
 must only panic explicitly
 
+import ./geometry/great_circle
 import ./geometry/measures
 import ./geometry/position
 import ./geometry/radius { Radius }
+import ./geometry/reason
 import ./geometry/view
 
 pub type Latitude = measures.Latitude
@@ -16,6 +18,8 @@ pub type Bearing = measures.Bearing
 pub type Length = measures.Length
 pub type OutOfRange = measures.OutOfRange
 pub type Position = position.Position
+pub type GreatCircleLeg = great_circle.GreatCircleLeg
+pub type NoSingleAnswer = reason.NoSingleAnswer
 
 const earth_mean_radius_meters = 6_371_008.8
 
@@ -34,4 +38,28 @@ pub fn Sphere.radius(self) -> Length { @size.length }
 // The length of the shortest route. Opposite points have one too, which is half the circumference.
 pub fn Sphere.distance(self, from: Position, to: Position) -> Length {
   @size.length_of(view.arc_between(from, to))
+}
+
+// The shortest route. It fails with `:opposite_ends` if every direction is equally short.
+pub fn Sphere.great_circle(self, from: Position, to: Position) -> GreatCircleLeg
+    fails NoSingleAnswer {
+  claim if are_opposite(from, to, within: 0.0) { fails :opposite_ends }
+  claim if not are_opposite(from, to, within: 1e-12) { succeeds }
+  claim if succeeds { identical(result.from, from) and identical(result.to, to) }
+
+  great_circle.between(from, to, @size)
+}
+
+// The latitudes mirror each other, and away from the poles the longitudes are half a turn apart.
+spec fn are_opposite(a: Position, b: Position, within: F64) -> Bool {
+  (a.latitude.degrees + b.latitude.degrees).abs() <= within
+    and (has_pole(a, b) or are_half_a_turn_apart(a, b, within))
+}
+
+spec fn are_half_a_turn_apart(a: Position, b: Position, within: F64) -> Bool {
+  ((a.longitude.degrees - b.longitude.degrees).abs() - 180.0).abs() <= within
+}
+
+spec fn has_pole(a: Position, b: Position) -> Bool {
+  a.latitude.degrees.abs() == 90.0 or b.latitude.degrees.abs() == 90.0
 }

@@ -1,5 +1,6 @@
 // Places on a sphere of any size.
 
+import ./degrees { tolerance }
 import ./measures { Latitude, Longitude, OutOfRange }
 
 // Each place has just one Position, so a pole's longitude is always 0.
@@ -38,4 +39,14 @@ internal fn Position.longitude_gap(self, other: Position) -> F64 {
   if to - from > 180.0 { return (to - 180.0) - (from + 180.0) }
   if to - from < -180.0 { return (to + 180.0) - (from - 180.0) }
   to - from
+}
+
+// Whether two places are at the ends of a line through the sphere's center.
+pub fn Position.is_opposite(self, other: Position) -> Bool {
+  (@latitude.degrees + other.latitude.degrees).abs() <= tolerance
+    and (@is_pole() or other.is_pole() or @is_on_opposite_meridian(other))
+}
+
+internal fn Position.is_on_opposite_meridian(self, other: Position) -> Bool {
+  (@longitude.degrees - other.longitude.degrees).abs().is_near(180.0, tolerance)
 }

@@ -23,3 +23,15 @@ pub fn angle(a: Position, b: Position) -> F64 {
 pub fn opposite(place: Position) -> Position {
   Position(-place.latitude.degrees, place.longitude.degrees + 180.0)
 }
+
+pub fn is_at(point: Vec3<F64>, place: Position) -> Bool {
+  (point - vector(place)).length() <= rounding
+}
+
+// Where someone ends up who sets off on a bearing, in degrees, and never turns.
+pub fn travel(from: Position, bearing: F64, arc: F64) -> Vec3<F64> {
+  up = vector(from)
+  east = vec3(-up.y, up.x, 0.0).normalize_or_zero()
+  ahead = east.scale(bearing.to_radians().sin()) + up.cross(east).scale(bearing.to_radians().cos())
+  up.scale(arc.cos()) + ahead.scale(arc.sin())
+}

@@ -1,0 +1,61 @@
+// Legs that take the shortest route.
+
+import vectors { Vec2, vec2 }
+import ./degrees { atan2, tolerance }
+import ./measures { Bearing, Length }
+import ./position { Position }
+import ./radius { Radius }
+import ./reason { NoSingleAnswer }
+import ./view { View }
+
+pub type GreatCircleLeg {
+  pub readonly from: Position,
+  pub readonly to: Position,
+  pub readonly length: Length,
+  // The length again, in degrees.
+  arc: F64,
+  // The directions of travel, as unit vectors in the View from each end. They can be zero if the
+  // ends are the same place.
+  departure: Vec2<F64>,
+  arrival: Vec2<F64>,
+}
+
+pub fn between(from: Position, to: Position, radius: Radius) -> GreatCircleLeg
+    fails NoSingleAnswer {
+  if from.is_opposite(to) { fail :opposite_ends }
+  ahead = View.of(to, observer: from)
+  behind = View.of(from, observer: to)
+  arc = ahead.arc()
+  GreatCircleLeg {
+    from,
+    to,
+    length: radius.length_of(arc),
+    arc,
+    departure: ahead.level.normalize_or_zero(),
+    arrival: -behind.level.normalize_or_zero(),
+  }
+}
+
+// The heading on leaving `from`. Every way out of a pole is due south or due north.
+pub fn GreatCircleLeg.initial_bearing(self) -> Bearing fails NoSingleAnswer {
+  @bearing_of(@first_heading())
+}
+
+// The heading on reaching `to`. Every way into a pole is due north or due south.
+pub fn GreatCircleLeg.final_bearing(self) -> Bearing fails NoSingleAnswer {
+  @bearing_of(@last_heading())
+}
+
+fn GreatCircleLeg.bearing_of(self, heading: Vec2<F64>) -> Bearing fails NoSingleAnswer {
+  if @arc <= tolerance { fail :same_place }
+  Bearing(atan2(heading.x, heading.y)) catch _ { panic("a heading is finite") }
+}
+
+// A heading is a direction by the compass. It differs from one in a View only at a pole.
+fn GreatCircleLeg.first_heading(self) -> Vec2<F64> {
+  if @from.is_pole() { vec2(0.0, -@from.latitude.degrees.sign()) } else { @departure }
+}
+
+fn GreatCircleLeg.last_heading(self) -> Vec2<F64> {
+  if @to.is_pole() { vec2(0.0, @to.latitude.degrees.sign()) } else { @arrival }
+}
