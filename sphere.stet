@@ -6,6 +6,7 @@ pub module
 must only panic explicitly
 
 import ./geometry/great_circle
+import ./geometry/leg
 import ./geometry/measures
 import ./geometry/position
 import ./geometry/radius { Radius }
@@ -18,6 +19,7 @@ pub type Bearing = measures.Bearing
 pub type Length = measures.Length
 pub type OutOfRange = measures.OutOfRange
 pub type Position = position.Position
+pub trait Leg = leg.Leg
 pub type GreatCircleLeg = great_circle.GreatCircleLeg
 pub type NoSingleAnswer = reason.NoSingleAnswer
 
@@ -45,7 +47,9 @@ pub fn Sphere.great_circle(self, from: Position, to: Position) -> GreatCircleLeg
     fails NoSingleAnswer {
   claim if are_opposite(from, to, within: 0.0) { fails :opposite_ends }
   claim if not are_opposite(from, to, within: 1e-12) { succeeds }
-  claim if succeeds { identical(result.from, from) and identical(result.to, to) }
+  claim if succeeds {
+    identical(result.from(), from) and identical(result.to(), to)
+  }
 
   great_circle.between(from, to, @size)
 }

@@ -1,7 +1,8 @@
 // Legs that take the shortest route.
 
 import vectors { Vec2, vec2 }
-import ./degrees { atan2, tolerance }
+import ./degrees { atan2, sin_cos, tolerance }
+import ./leg { Leg }
 import ./measures { Bearing, Length }
 import ./position { Position }
 import ./radius { Radius }
@@ -9,9 +10,9 @@ import ./reason { NoSingleAnswer }
 import ./view { View }
 
 pub type GreatCircleLeg {
-  pub readonly from: Position,
-  pub readonly to: Position,
-  pub readonly length: Length,
+  from: Position,
+  to: Position,
+  length: Length,
   // The length again, in degrees.
   arc: F64,
   // The directions of travel, as unit vectors in the View from each end. They can be zero if the
@@ -34,6 +35,19 @@ pub fn between(from: Position, to: Position, radius: Radius) -> GreatCircleLeg
     departure: ahead.level.normalize_or_zero(),
     arrival: -behind.level.normalize_or_zero(),
   }
+}
+
+pub GreatCircleLeg is Leg {
+  fn from(self) -> Position { @from }
+  fn to(self) -> Position { @to }
+  fn length(self) -> Length { @length }
+  fn point_between_ends(self, fraction: F64) -> Position { @around_circle(fraction * @arc) }
+}
+
+// The point that's some degrees past `from`, on the whole circle that the leg is a part of.
+fn GreatCircleLeg.around_circle(self, arc: F64) -> Position {
+  (sine, cosine) = sin_cos(arc)
+  View { level: @departure.scale(sine), up: cosine }.target(observer: @from)
 }
 
 // The heading on leaving `from`. Every way out of a pole is due south or due north.

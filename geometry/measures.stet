@@ -2,7 +2,15 @@
 // each is in range however it was made.
 
 // A number that can't stand for what it was given as.
-pub type OutOfRange = latitude(F64) | longitude(F64) | bearing(F64) | length(F64) | radius(F64)
+pub type OutOfRange =
+  | latitude(F64)
+  | longitude(F64)
+  | bearing(F64)
+  | length(F64)
+  | radius(F64)
+  | fraction(F64)
+  | past_the_end(F64)
+  | parts(Int)
 
 OutOfRange is Shown {
   fn text(self) -> LogLine {
@@ -12,6 +20,9 @@ OutOfRange is Shown {
       :bearing(degrees) => "a bearing must be finite, not {degrees}"
       :length(meters) => "a length must be finite and at least 0, not {meters} m"
       :radius(meters) => "a radius must be over 0 and give a finite circumference, not {meters} m"
+      :fraction(fraction) => "a fraction of a leg must be from 0 to 1, not {fraction}"
+      :past_the_end(meters) => "the leg is shorter than {meters} m"
+      :parts(parts) => "a leg must be divided into at least 1 part, not {parts}"
     }
   }
 }

@@ -29,6 +29,11 @@ pub fn Position.new(latitude: F64, longitude: F64) -> Position fails OutOfRange 
   }
 }
 
+// For coordinates that this package worked out, which only a bug could put out of range.
+internal fn Position.computed(latitude: F64, longitude: F64) -> Position {
+  Position(latitude, longitude) catch _ { panic("a computed position is in range") }
+}
+
 pub fn Position.is_pole(self) -> Bool { @latitude.degrees.abs() == 90.0 }
 
 // How many degrees of longitude `other` lies to the east, the short way around.

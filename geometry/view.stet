@@ -36,3 +36,14 @@ internal fn View.of(target: Position, observer: Position) -> View {
 internal fn View.arc(self) -> F64 { atan2(@level.x.hypot(@level.y), @up) }
 
 pub fn arc_between(from: Position, to: Position) -> F64 { View.of(to, from).arc() }
+
+// The place that's seen, which undoes `View.of`.
+internal fn View.target(self, observer: Position) -> Position {
+  (sin_from, cos_from) = sin_cos(observer.latitude.degrees)
+  along_axis = @up * sin_from + @level.y * cos_from
+  out_from_axis = @up * cos_from - @level.y * sin_from
+  Position.computed(
+    atan2(along_axis, out_from_axis.hypot(@level.x)),
+    observer.longitude.degrees + atan2(@level.x, out_from_axis),
+  )
+}

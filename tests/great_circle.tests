@@ -1,6 +1,6 @@
 import math { pi }
 import random
-import sphere { Position, Sphere }
+import sphere { Leg, Position, Sphere }
 import ./model { rounding, unit_sphere }
 import ./places
 
@@ -14,7 +14,7 @@ test "lengths and bearings between cities" {
   )
 
   leg = Sphere.earth().great_circle(from, to)
-  expect leg.length.meters.is_near(meters, 1e-4)
+  expect leg.length().meters.is_near(meters, 1e-4)
   expect leg.initial_bearing().degrees.is_near(initial, 1e-9)
   expect leg.final_bearing().degrees.is_near(final, 1e-9)
 }
@@ -41,7 +41,7 @@ test "a leg goes the short way, over a pole or the 180th meridian" {
 test "a leg that goes nowhere has a length but no bearing" {
   place = each(Position(90.0, 0.0), Position(12.0, 180.0))
   leg = unit_sphere().great_circle(place, place)
-  expect leg.length.meters == 0.0
+  expect leg.length().meters == 0.0
   expect leg.initial_bearing() fails :same_place
   expect leg.final_bearing() fails :same_place
 }
@@ -71,7 +71,7 @@ test "following a leg's bearing for its length reaches its other end" (seed: u32
       continue
     }
 
-    expect unit_sphere().great_circle(from, to).length.meters.is_near(arc, rounding)
+    expect unit_sphere().great_circle(from, to).length().meters.is_near(arc, rounding)
     expect from.is_pole() or model.is_at(model.travel(from, initial, arc), to)
     expect to.is_pole() or model.is_at(model.travel(to, final, -arc), from)
   }
