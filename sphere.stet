@@ -11,6 +11,7 @@ import ./geometry/measures
 import ./geometry/position
 import ./geometry/radius { Radius }
 import ./geometry/reason
+import ./geometry/rhumb
 import ./geometry/view
 
 pub type Latitude = measures.Latitude
@@ -21,6 +22,7 @@ pub type OutOfRange = measures.OutOfRange
 pub type Position = position.Position
 pub trait Leg = leg.Leg
 pub type GreatCircleLeg = great_circle.GreatCircleLeg
+pub type RhumbLeg = rhumb.RhumbLeg
 pub type NoSingleAnswer = reason.NoSingleAnswer
 
 const earth_mean_radius_meters = 6_371_008.8
@@ -52,6 +54,30 @@ pub fn Sphere.great_circle(self, from: Position, to: Position) -> GreatCircleLeg
   }
 
   great_circle.between(from, to, @size)
+}
+
+// The shortest route that holds one heading. It fails with `:opposite_ends` or `:east_or_west` if
+// there's more than one.
+pub fn Sphere.rhumb(self, from: Position, to: Position) -> RhumbLeg fails NoSingleAnswer {
+  claim if are_opposite(from, to, within: 0.0) { fails :opposite_ends }
+  claim if not are_opposite(from, to, within: 1e-12) {
+    if are_half_a_turn_apart(from, to, within: 1e-12) and not has_pole(from, to) {
+      fails :east_or_west
+    } else {
+      succeeds
+    }
+  }
+
+  claim if succeeds {
+    identical(result.from(), from) and identical(result.to(), to)
+  }
+
+  rhumb.between(from, to, @size)
+}
+
+// The length of the shortest route that holds one heading, even where there's more than one.
+pub fn Sphere.rhumb_distance(self, from: Position, to: Position) -> Length {
+  @size.length_of(rhumb.arc_between(from, to))
 }
 
 // The latitudes mirror each other, and away from the poles the longitudes are half a turn apart.

@@ -62,7 +62,7 @@ pub fn GreatCircleLeg.final_bearing(self) -> Bearing fails NoSingleAnswer {
 
 fn GreatCircleLeg.bearing_of(self, heading: Vec2<F64>) -> Bearing fails NoSingleAnswer {
   if @arc <= tolerance { fail :same_place }
-  Bearing(atan2(heading.x, heading.y)) catch _ { panic("a heading is finite") }
+  Bearing.toward(heading)
 }
 
 // A heading is a direction by the compass. It differs from one in a View only at a pole.

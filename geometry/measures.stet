@@ -1,6 +1,9 @@
 // Angles and lengths. Each kind has a type of its own, so that one can't be passed as another, and
 // each is in range however it was made.
 
+import vectors { Vec2 }
+import ./degrees { atan2 }
+
 // A number that can't stand for what it was given as.
 pub type OutOfRange =
   | latitude(F64)
@@ -84,6 +87,11 @@ pub fn Bearing.new(degrees: F64) -> Bearing fails OutOfRange {
 
   if not degrees.is_finite() { fail :bearing(degrees) }
   Bearing { degrees: within_one_turn(degrees) }
+}
+
+// The bearing of a direction whose x is to the east and whose y is to the north.
+internal fn Bearing.toward(direction: Vec2<F64>) -> Bearing {
+  Bearing { degrees: within_one_turn(atan2(direction.x, direction.y)) }
 }
 
 const meters_per_kilometer = 1000.0

@@ -3,6 +3,8 @@
 pub type NoSingleAnswer =
   // The ends are opposite each other, so no one route between them is the shortest.
   | opposite_ends
+  // The ends are on opposite meridians, so a rhumb leg is as short eastward as it is westward.
+  | east_or_west
   // The ends are the same place, so the leg points in no one direction.
   | same_place
 
@@ -10,6 +12,7 @@ NoSingleAnswer is Shown {
   fn text(self) -> LogLine {
     match self {
       :opposite_ends => "the ends are exactly opposite, so there is no unique shortest route"
+      :east_or_west => "the ends are on opposite meridians, so east and west are equally short"
       :same_place => "the ends are the same place, so the leg has no bearing"
     }
   }

@@ -35,3 +35,14 @@ pub fn travel(from: Position, bearing: F64, arc: F64) -> Vec3<F64> {
   ahead = east.scale(bearing.to_radians().sin()) + up.cross(east).scale(bearing.to_radians().cos())
   up.scale(arc.cos()) + ahead.scale(arc.sin())
 }
+
+// How far north a latitude is on a Mercator chart whose equator is 360 long.
+fn mercator(place: Position) -> F64 {
+  (45.0 + place.latitude.degrees / 2.0).to_radians().tan().ln().to_degrees()
+}
+
+// The direction of the straight line between two places on a Mercator chart, in degrees.
+pub fn chart_bearing(from: Position, to: Position) -> F64 {
+  east = (to.longitude.degrees - from.longitude.degrees + 180.0).floor_mod(360.0) - 180.0
+  east.atan2(mercator(to) - mercator(from)).to_degrees().floor_mod(360.0)
+}

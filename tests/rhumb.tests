@@ -1,0 +1,85 @@
+import math { pi }
+import random
+import sphere { Leg, Position, Sphere }
+import ./model { rounding, unit_sphere }
+import ./places
+
+// The answers were worked out separately, in 60-digit arithmetic. The last two legs run almost due
+// east, and spiral in close to a pole.
+test "lengths, bearings and halfway longitudes" {
+  (from, to, meters, bearing, halfway) = each(
+    (Position(51.5, -0.1), Position(40.7, -74.0), 5796892.2808, 258.043798349, -38.866363663),
+    (Position(-33.9, 151.2), Position(-33.4, -70.6), 12792252.2411, 89.750980956, -139.599649712),
+    (Position(35.7, 139.7), Position(-34.6, -58.4), 18560217.7896, 114.908501090, -139.085825128),
+    (Position(1.3, 103.8), Position(61.2, -149.9), 11392812.4993, 54.223111424, 147.687099942),
+    (Position(50.0, 0.0), Position(50.000000001, 170.0), 12150719.3714, 89.999999999, 85.000000000),
+    (Position(10.0, 0.0), Position(89.999999999, 170.0), 8956621.9950, 6.691642368, 5.614795722),
+  )
+
+  leg = Sphere.earth().rhumb(from, to)
+  expect leg.length().meters.is_near(meters, 1e-4)
+  expect leg.bearing().degrees.is_near(bearing, 1e-9)
+  expect leg.point_at(0.5).longitude.degrees.is_near(halfway, 1e-9)
+}
+
+test "a leg along a parallel stays on it, and goes the short way" {
+  leg = unit_sphere().rhumb(Position(60.0, -150.0), Position(60.0, 120.0))
+  expect leg.bearing().degrees == 270.0 and leg.length().meters.is_near(pi / 4.0, rounding)
+  expect leg.divide(9).all(point => point.latitude.degrees == 60.0)
+}
+
+test "a leg to or from a pole follows the other end's meridian" {
+  (pole, toward, away) = each((Position(90.0, 5.0), 0.0, 180.0), (Position(-90.0, 5.0), 180.0, 0.0))
+  inward = unit_sphere().rhumb(Position(0.0, 180.0), pole)
+  outward = unit_sphere().rhumb(pole, Position(0.0, 180.0))
+  expect inward.bearing().degrees == toward and outward.bearing().degrees == away
+  for leg in [inward, outward] {
+    expect leg.length().meters == pi / 2.0
+    expect leg.point_at(0.5) == Position(pole.latitude.degrees / 2.0, 180.0)
+  }
+}
+
+test "where two headings are equally short, there's a distance but no leg" {
+  globe = unit_sphere()
+  expect globe.rhumb(Position(90.0, 0.0), Position(-90.0, 0.0)) fails :opposite_ends
+  expect globe.rhumb(Position(20.0, 10.0), Position(-20.0, -170.0)) fails :opposite_ends
+  expect globe.rhumb(Position(60.0, 10.0), Position(60.0, -170.0)) fails :east_or_west
+  expect globe.rhumb_distance(Position(90.0, 0.0), Position(-90.0, 0.0)).meters == pi
+
+  around = globe.rhumb_distance(Position(60.0, 10.0), Position(60.0, -170.0))
+  expect around.meters.is_near(pi / 2.0, rounding)
+}
+
+test "a leg that goes nowhere has a length but no bearing" {
+  place = each(Position(-90.0, 0.0), Position(12.0, 180.0))
+  leg = unit_sphere().rhumb(place, place)
+  expect leg.length().meters == 0.0 and leg.divide(2) == [place, place, place]
+  expect leg.bearing() fails :same_place
+}
+
+test "every part of a leg has the leg's heading on a chart" (seed: u32) {
+  var rng = random.new(seed)
+  leg = unit_sphere().rhumb(places.ordinary_place(edit rng), places.ordinary_place(edit rng))
+  points = leg.divide(8)
+  for at in 0..8 {
+    expect model.chart_bearing(points[at], points[at + 1]).is_near(leg.bearing().degrees, 1e-8)
+  }
+}
+
+test "a leg's parts are equal, and it's never shorter than the great circle" (seed: u32) {
+  var rng = random.new(seed)
+  for _ in 0..50 {
+    (from, to) = places.any_pair(edit rng)
+    length = unit_sphere().rhumb_distance(from, to).meters
+    expect length >= model.angle(from, to) - rounding
+
+    leg = unit_sphere().rhumb(from, to) catch _ { continue }
+    parts = 1 + rng.below(12)
+    points = leg.divide(parts)
+    expect leg.length().meters == length and points[0] == from and points[parts] == to
+    for at in 0..parts {
+      part = unit_sphere().rhumb_distance(points[at], points[at + 1])
+      expect part.meters.is_near(length / F64(parts), rounding)
+    }
+  }
+}
