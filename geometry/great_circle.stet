@@ -3,7 +3,7 @@
 import vectors { Vec2, vec2 }
 import ./degrees { atan2, sin_cos, tolerance }
 import ./leg { Leg }
-import ./measures { Bearing, Length }
+import ./measures { Bearing, Latitude, Length }
 import ./position { Position }
 import ./radius { Radius }
 import ./reason { NoSingleAnswer }
@@ -42,6 +42,17 @@ pub GreatCircleLeg is Leg {
   fn to(self) -> Position { @to }
   fn length(self) -> Length { @length }
   fn point_between_ends(self, fraction: F64) -> Position { @around_circle(fraction * @arc) }
+
+  fn turning_latitude(self) -> Latitude? {
+    if @from.is_pole() or @to.is_pole() { return none }
+    northward = @departure.y.sign()
+    if northward * @arrival.y >= 0.0 { return none }
+
+    // By Clairaut's rule, a heading's eastward part times the latitude's cosine never changes.
+    (sine, cosine) = sin_cos(@from.latitude.degrees)
+    tilt = atan2(@departure.y.hypot(@departure.x * sine), (@departure.x * cosine).abs())
+    Latitude(northward * tilt) catch _ { panic("a circle tilts by at most a right angle") }
+  }
 }
 
 // The point that's some degrees past `from`, on the whole circle that the leg is a part of.
@@ -52,24 +63,15 @@ fn GreatCircleLeg.around_circle(self, arc: F64) -> Position {
 
 // The heading on leaving `from`. Every way out of a pole is due south or due north.
 pub fn GreatCircleLeg.initial_bearing(self) -> Bearing fails NoSingleAnswer {
-  @bearing_of(@first_heading())
+  @bearing_of(if @from.is_pole() { vec2(0.0, -@from.latitude.degrees.sign()) } else { @departure })
 }
 
 // The heading on reaching `to`. Every way into a pole is due north or due south.
 pub fn GreatCircleLeg.final_bearing(self) -> Bearing fails NoSingleAnswer {
-  @bearing_of(@last_heading())
+  @bearing_of(if @to.is_pole() { vec2(0.0, @to.latitude.degrees.sign()) } else { @arrival })
 }
 
 fn GreatCircleLeg.bearing_of(self, heading: Vec2<F64>) -> Bearing fails NoSingleAnswer {
   if @arc <= tolerance { fail :same_place }
   Bearing.toward(heading)
-}
-
-// A heading is a direction by the compass. It differs from one in a View only at a pole.
-fn GreatCircleLeg.first_heading(self) -> Vec2<F64> {
-  if @from.is_pole() { vec2(0.0, -@from.latitude.degrees.sign()) } else { @departure }
-}
-
-fn GreatCircleLeg.last_heading(self) -> Vec2<F64> {
-  if @to.is_pole() { vec2(0.0, @to.latitude.degrees.sign()) } else { @arrival }
 }

@@ -1,7 +1,7 @@
 // What great-circle and rhumb legs have in common. Each kind gives its own curve, and the rules
 // about ends are written once, here.
 
-import ./measures { Length, OutOfRange }
+import ./measures { Latitude, Length, OutOfRange }
 import ./position { Position }
 
 pub trait Leg {
@@ -11,6 +11,10 @@ pub trait Leg {
 
   // The point at a fraction of the length that's strictly between 0 and 1.
   internal point_between_ends(self, fraction: F64) -> Position
+
+  // The latitude at which the leg stops heading north and starts south, or the reverse. No leg is
+  // long enough to do both.
+  internal turning_latitude(self) -> Latitude?
 }
 
 // The point at a fraction of the leg's length, from 0 to 1.
@@ -42,6 +46,26 @@ pub fn Leg.divide(self, parts: Int) -> List<Position> fails OutOfRange {
   for part in 1..parts { points.push(@point(F64(part) / F64(parts))) }
   points.push(@to())
   points
+}
+
+// The farthest north that the leg gets.
+pub fn Leg.highest_latitude(self) -> Latitude {
+  claim result.degrees >= @from().latitude.degrees and result.degrees >= @to().latitude.degrees
+
+  @farthest_latitude((a, b) => a.degrees > b.degrees)
+}
+
+// The farthest south that the leg gets.
+pub fn Leg.lowest_latitude(self) -> Latitude {
+  claim result.degrees <= @from().latitude.degrees and result.degrees <= @to().latitude.degrees
+
+  @farthest_latitude((a, b) => a.degrees < b.degrees)
+}
+
+fn Leg.farthest_latitude(self, is_beyond: fn(Latitude, Latitude) -> Bool) -> Latitude {
+  (first, last) = (@from().latitude, @to().latitude)
+  end = if is_beyond(first, last) { first } else { last }
+  if @turning_latitude() is some(turn) and is_beyond(turn, end) { turn } else { end }
 }
 
 // The ends are returned as they were given, since working them out again would round them.

@@ -3,7 +3,7 @@
 import vectors { Vec2, vec2 }
 import ./degrees { cos, sin, tolerance }
 import ./leg { Leg }
-import ./measures { Bearing, Length }
+import ./measures { Bearing, Latitude, Length }
 import ./position { Position }
 import ./radius { Radius }
 import ./reason { NoSingleAnswer }
@@ -44,6 +44,8 @@ pub RhumbLeg is Leg {
     swept = fraction * @run.x * mean_stretch(first, latitude)
     Position.computed(latitude, @from.longitude.degrees + swept)
   }
+
+  fn turning_latitude(self) -> Latitude? { none }
 }
 
 // The heading that's held for the whole leg.

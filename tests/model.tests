@@ -46,3 +46,25 @@ pub fn chart_bearing(from: Position, to: Position) -> F64 {
   east = (to.longitude.degrees - from.longitude.degrees + 180.0).floor_mod(360.0) - 180.0
   east.atan2(mercator(to) - mercator(from)).to_degrees().floor_mod(360.0)
 }
+
+// The least value that a search from 0 to 1 finds, by closing in on the best of some even steps.
+pub fn least(value_at: fn(F64) -> F64) -> F64 {
+  var best = 0.0, least_value = value_at(0.0), step = 1.0 / 64.0, steps = 64
+  while step > 1e-17 {
+    center = best
+    for count in -steps..=steps {
+      fraction = center + F64(count) * step
+      if not (0.0 <= fraction <= 1.0) { continue }
+      value = value_at(fraction)
+      if value < least_value {
+        best = fraction
+        least_value = value
+      }
+    }
+
+    step /= 2.0
+    steps = 1
+  }
+
+  least_value
+}
