@@ -8,6 +8,7 @@ must only panic explicitly
 import ./geometry/great_circle
 import ./geometry/leg
 import ./geometry/measures
+import ./geometry/nearest
 import ./geometry/position
 import ./geometry/radius { Radius }
 import ./geometry/reason
@@ -23,6 +24,8 @@ pub type Position = position.Position
 pub trait Leg = leg.Leg
 pub type GreatCircleLeg = great_circle.GreatCircleLeg
 pub type RhumbLeg = rhumb.RhumbLeg
+pub type Fraction = leg.Fraction
+pub type Nearest = nearest.Nearest
 pub type NoSingleAnswer = reason.NoSingleAnswer
 
 const earth_mean_radius_meters = 6_371_008.8

@@ -2,7 +2,7 @@
 
 import vectors { Vec2, vec2 }
 import ./degrees { atan2, sin_cos, tolerance }
-import ./leg { Leg }
+import ./leg { Fraction, Leg }
 import ./measures { Bearing, Latitude, Length }
 import ./position { Position }
 import ./radius { Radius }
@@ -12,8 +12,8 @@ import ./view { View }
 pub type GreatCircleLeg {
   from: Position,
   to: Position,
-  length: Length,
-  // The length again, in degrees.
+  radius: Radius,
+  // The leg's length in degrees.
   arc: F64,
   // The directions of travel, as unit vectors in the View from each end. They can be zero if the
   // ends are the same place.
@@ -26,12 +26,11 @@ pub fn between(from: Position, to: Position, radius: Radius) -> GreatCircleLeg
   if from.is_opposite(to) { fail :opposite_ends }
   ahead = View.of(to, observer: from)
   behind = View.of(from, observer: to)
-  arc = ahead.arc()
   GreatCircleLeg {
     from,
     to,
-    length: radius.length_of(arc),
-    arc,
+    radius,
+    arc: ahead.arc(),
     departure: ahead.level.normalize_or_zero(),
     arrival: -behind.level.normalize_or_zero(),
   }
@@ -40,8 +39,9 @@ pub fn between(from: Position, to: Position, radius: Radius) -> GreatCircleLeg
 pub GreatCircleLeg is Leg {
   fn from(self) -> Position { @from }
   fn to(self) -> Position { @to }
-  fn length(self) -> Length { @length }
-  fn point_between_ends(self, fraction: F64) -> Position { @around_circle(fraction * @arc) }
+  fn length(self) -> Length { @radius.length_of(@arc) }
+  fn radius(self) -> Radius { @radius }
+  fn point_between_ends(self, fraction: Fraction) -> Position { @around_circle(fraction * @arc) }
 
   fn turning_latitude(self) -> Latitude? {
     if @from.is_pole() or @to.is_pole() { return none }
@@ -52,6 +52,18 @@ pub GreatCircleLeg is Leg {
     (sine, cosine) = sin_cos(@from.latitude.degrees)
     tilt = atan2(@departure.y.hypot(@departure.x * sine), (@departure.x * cosine).abs())
     Latitude(northward * tilt) catch _ { panic("a circle tilts by at most a right angle") }
+  }
+
+  fn closing_rate(self, fraction: Fraction, bystander: Position) -> F64 {
+    (sine, cosine) = sin_cos(fraction * @arc)
+    seen = View.of(bystander, observer: @from)
+    @departure.dot(seen.level) * cosine - seen.up * sine
+  }
+
+  fn dip_between_ends(self, bystander: Position) -> Fraction? {
+    if @closing_rate(0.0, bystander) <= 0.0 or @closing_rate(1.0, bystander) >= 0.0 { return none }
+    seen = View.of(bystander, observer: @from)
+    Fraction.of(atan2(@departure.dot(seen.level), seen.up) / @arc)
   }
 }
 

@@ -2,19 +2,34 @@
 // about ends are written once, here.
 
 import ./measures { Latitude, Length, OutOfRange }
+import ./nearest { Nearest }
 import ./position { Position }
+import ./radius { Radius }
+import ./reason { NoSingleAnswer }
+
+// A share of a leg's length.
+pub type Fraction = F64 where 0.0 <= it <= 1.0
 
 pub trait Leg {
   from(self) -> Position
   to(self) -> Position
   length(self) -> Length
+  internal radius(self) -> Radius
 
   // The point at a fraction of the length that's strictly between 0 and 1.
-  internal point_between_ends(self, fraction: F64) -> Position
+  internal point_between_ends(self, fraction: Fraction) -> Position
 
   // The latitude at which the leg stops heading north and starts south, or the reverse. No leg is
   // long enough to do both.
   internal turning_latitude(self) -> Latitude?
+
+  // How fast the cosine of the arc to the bystander grows, for each radian along the leg. It's over
+  // 0 where the leg is getting nearer.
+  internal closing_rate(self, fraction: Fraction, bystander: Position) -> F64
+
+  // Where the leg stops getting nearer to the bystander and starts to draw away. No leg does so
+  // twice.
+  internal dip_between_ends(self, bystander: Position) -> Fraction?
 }
 
 // The point at a fraction of the leg's length, from 0 to 1.
@@ -30,7 +45,7 @@ pub fn Leg.point_at(self, fraction: F64) -> Position fails OutOfRange {
 // The point that's reached after covering a distance along the leg.
 pub fn Leg.point_after(self, distance: Length) -> Position fails OutOfRange {
   if distance.meters > @length().meters { fail :past_the_end(distance.meters) }
-  @point(if distance.meters == 0.0 { 0.0 } else { distance.meters / @length().meters })
+  if distance.meters == 0.0 { @from() } else { @point(share(distance.meters, @length().meters)) }
 }
 
 // The points that cut the leg into parts of equal length, including both of its ends.
@@ -43,9 +58,21 @@ pub fn Leg.divide(self, parts: Int) -> List<Position> fails OutOfRange {
 
   if parts < 1 { fail :parts(parts) }
   var points: List<Position> = [@from()]
-  for part in 1..parts { points.push(@point(F64(part) / F64(parts))) }
+  for part in 1..parts { points.push(@point(share(F64(part), F64(parts)))) }
   points.push(@to())
   points
+}
+
+// The point of the leg that's nearest to a bystander, which may be an end. If several are equally
+// near, it fails with `:equally_near` and the first of them.
+pub fn Leg.nearest_point(self, bystander: Position) -> Nearest fails NoSingleAnswer {
+  claim if succeeds {
+    identical(result.position, @point_at(result.fraction))
+  } else {
+    fails :equally_near(first) and identical(first.position, @point_at(first.fraction))
+  }
+
+  nearest.find(self, bystander)
 }
 
 // The farthest north that the leg gets.
@@ -69,8 +96,12 @@ fn Leg.farthest_latitude(self, is_beyond: fn(Latitude, Latitude) -> Bool) -> Lat
 }
 
 // The ends are returned as they were given, since working them out again would round them.
-internal fn Leg.point(self, fraction: F64) -> Position {
+internal fn Leg.point(self, fraction: Fraction) -> Position {
   if fraction == 1.0 { return @to() }
   if fraction == 0.0 or @from() == @to() { return @from() }
   @point_between_ends(fraction)
+}
+
+fn share(part: F64, whole: F64) -> Fraction {
+  Fraction.of(part / whole) else panic("a part is no more than its whole")
 }

@@ -1,5 +1,7 @@
 // Why a fair question has more than one answer.
 
+import ./nearest { Nearest }
+
 pub type NoSingleAnswer =
   // The ends are opposite each other, so no one route between them is the shortest.
   | opposite_ends
@@ -7,6 +9,8 @@ pub type NoSingleAnswer =
   | east_or_west
   // The ends are the same place, so the leg points in no one direction.
   | same_place
+  // Several points of the leg are nearest to the bystander. This is the first that it passes.
+  | equally_near(Nearest)
 
 NoSingleAnswer is Shown {
   fn text(self) -> LogLine {
@@ -14,6 +18,7 @@ NoSingleAnswer is Shown {
       :opposite_ends => "the ends are exactly opposite, so there is no unique shortest route"
       :east_or_west => "the ends are on opposite meridians, so east and west are equally short"
       :same_place => "the ends are the same place, so the leg has no bearing"
+      :equally_near(_) => "several points of the leg are equally near"
     }
   }
 }

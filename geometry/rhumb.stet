@@ -2,16 +2,19 @@
 
 import vectors { Vec2, vec2 }
 import ./degrees { cos, sin, tolerance }
-import ./leg { Leg }
+import ./leg { Fraction, Leg }
 import ./measures { Bearing, Latitude, Length }
 import ./position { Position }
 import ./radius { Radius }
 import ./reason { NoSingleAnswer }
+import ./view { View }
+
+const float_precision_bits = 53
 
 pub type RhumbLeg {
   from: Position,
   to: Position,
-  length: Length,
+  radius: Radius,
   // The degrees of arc that the leg covers to the east (x) and to the north (y).
   run: Vec2<F64>,
 }
@@ -19,7 +22,7 @@ pub type RhumbLeg {
 pub fn between(from: Position, to: Position, radius: Radius) -> RhumbLeg fails NoSingleAnswer {
   if from.is_opposite(to) { fail :opposite_ends }
   if not has_pole(from, to) and from.is_on_opposite_meridian(to) { fail :east_or_west }
-  RhumbLeg { from, to, length: radius.length_of(arc_between(from, to)), run: run_between(from, to) }
+  RhumbLeg { from, to, radius, run: run_between(from, to) }
 }
 
 // The length of a shortest rhumb line, in degrees of arc.
@@ -31,21 +34,62 @@ pub fn arc_between(from: Position, to: Position) -> F64 {
 pub RhumbLeg is Leg {
   fn from(self) -> Position { @from }
   fn to(self) -> Position { @to }
-  fn length(self) -> Length { @length }
+  fn length(self) -> Length { @radius.length_of(@run.x.hypot(@run.y)) }
+  fn radius(self) -> Radius { @radius }
 
-  fn point_between_ends(self, fraction: F64) -> Position {
-    (first, last) = (@from.latitude.degrees, @to.latitude.degrees)
-
-    // Rounding mustn't carry the point past an end, where there may be a pole.
-    latitude = (first + fraction * @run.y).clamp(min(first, last), max(first, last))
-    if @from.is_pole() { return Position.computed(latitude, @to.longitude.degrees) }
-    if @to.is_pole() { return Position.computed(latitude, @from.longitude.degrees) }
-
-    swept = fraction * @run.x * mean_stretch(first, latitude)
-    Position.computed(latitude, @from.longitude.degrees + swept)
+  fn point_between_ends(self, fraction: Fraction) -> Position {
+    (latitude, longitude) = @coordinates(fraction)
+    Position.computed(latitude, longitude)
   }
 
   fn turning_latitude(self) -> Latitude? { none }
+
+  fn closing_rate(self, fraction: Fraction, bystander: Position) -> F64 {
+    // Turning the sphere to put the point on the prime meridian keeps the heading true at a pole.
+    (latitude, longitude) = @coordinates(fraction)
+    turned = Position.computed(bystander.latitude.degrees, bystander.longitude.degrees - longitude)
+    seen = View.of(turned, observer: Position.computed(latitude, 0.0))
+    @run.normalize_or_zero().dot(seen.level)
+  }
+
+  fn dip_between_ends(self, bystander: Position) -> Fraction? {
+    if @side_of_dip(0.0, bystander) <= 0.0 or @side_of_dip(1.0, bystander) >= 0.0 { return none }
+    var before: Fraction = 0.0, after: Fraction = 1.0
+    for _ in 0..float_precision_bits {
+      middle: Fraction = (before + after) / 2.0
+      if @side_of_dip(middle, bystander) > 0.0 { before = middle } else { after = middle }
+    }
+
+    // If there's no dip, the search ends at the edge of the bystander's half of the sphere.
+    is_dip = @closing_rate(before, bystander) > 0.0 and @closing_rate(after, bystander) <= 0.0
+    if is_dip { after } else { none }
+  }
+}
+
+// The latitude and longitude at a point. The longitude isn't wrapped, so it changes smoothly.
+fn RhumbLeg.coordinates(self, fraction: Fraction) -> (F64, F64) {
+  (first, last) = (@from.latitude.degrees, @to.latitude.degrees)
+
+  // Rounding mustn't carry the point past an end, where there may be a pole.
+  latitude = (first + fraction * @run.y).clamp(min(first, last), max(first, last))
+  if @from.is_pole() { return (latitude, @to.longitude.degrees) }
+  if @to.is_pole() { return (latitude, @from.longitude.degrees) }
+  (latitude, @from.longitude.degrees + fraction * @run.x * mean_stretch(first, latitude))
+}
+
+// Over 0 if any dip comes after this point, and under 0 if it comes before.
+//
+// Along a rhumb line, the closing rate over the latitude's cosine falls while the line is within 90
+// degrees of the bystander's longitude, and rises elsewhere. So a dip can only be in that half of
+// the sphere, and there the rate changes sign at most once.
+fn RhumbLeg.side_of_dip(self, fraction: Fraction, bystander: Position) -> F64 {
+  if has_pole(@from, @to) { return @closing_rate(fraction, bystander) }
+
+  // The leg spans under 180 degrees, so it can only enter the half that's nearest to its middle.
+  middle = @from.longitude.degrees + @from.longitude_gap(@to) / 2.0
+  middle_offset = (middle - bystander.longitude.degrees + 180.0).floor_mod(360.0) - 180.0
+  offset = middle_offset + (@coordinates(fraction).1 - middle)
+  if offset.abs() <= 90.0 { @closing_rate(fraction, bystander) } else { -offset * @run.x.sign() }
 }
 
 // The heading that's held for the whole leg.

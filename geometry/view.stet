@@ -2,7 +2,7 @@
 // the sphere, keeps the direction of a very short or a nearly opposite leg accurate.
 
 import vectors { Vec2, vec2 }
-import ./degrees { atan2, cos, sin, sin_cos }
+import ./degrees { atan2, cos, sin, sin_cos, tolerance }
 import ./position { Position }
 
 // A place on the unit sphere, in the axes of an observer who stands on it.
@@ -47,3 +47,6 @@ internal fn View.target(self, observer: Position) -> Position {
     observer.longitude.degrees + atan2(@level.x, out_from_axis),
   )
 }
+
+// Whether two answers are too far from each other to both be within the tolerance of one place.
+pub fn are_apart(a: Position, b: Position) -> Bool { arc_between(a, b) > 2.0 * tolerance }

@@ -7,6 +7,9 @@ import vectors { Vec3, vec3 }
 // What rounding may add to an angle, in the package and in this model together.
 pub const rounding = 4e-15
 
+// How close README.md says that two things must be to count as the same.
+pub const tolerance = 1e-12.to_radians()
+
 // On this sphere, a length in meters is an angle in radians.
 pub fn unit_sphere() -> Sphere { Sphere(Length.from_meters(1.0)) }
 

@@ -1,0 +1,61 @@
+// The point of a leg that's nearest to a bystander.
+
+import ./degrees { tolerance }
+import ./leg { Fraction, Leg }
+import ./measures { Length }
+import ./position { Position }
+import ./reason { NoSingleAnswer }
+import ./view { arc_between, are_apart }
+
+pub data Nearest {
+  position: Position,
+  // How much of the leg comes before the point.
+  fraction: Fraction,
+  // The shortest distance from the point to the bystander.
+  distance: Length,
+}
+
+// A point that may be the nearest. It's a dip if no small step along the leg gets any nearer.
+data Candidate { fraction: Fraction, arc: F64, is_dip: Bool }
+
+pub fn find(leg: any Leg, bystander: Position) -> Nearest fails NoSingleAnswer {
+  candidates = candidates_on(leg, bystander)
+  least = candidates.min_by(each => each.arc) else panic("a leg's ends are always candidates")
+
+  // Distance barely changes around a dip, so an end that's centimeters from one can look as near.
+  // Preferring dips keeps that end from being chosen, or from counting as a tie.
+  dips = candidates.filter(each => each.is_dip and each.arc <= least.arc + tolerance)
+  chosen = dips.first() else least
+  nearest = Nearest {
+    position: leg.point(chosen.fraction),
+    fraction: chosen.fraction,
+    distance: leg.radius().length_of(chosen.arc),
+  }
+
+  if dips.any(dip => are_apart(leg.point(dip.fraction), nearest.position)) {
+    fail :equally_near(nearest)
+  }
+
+  nearest
+}
+
+// The ends, and any dip between them, in the order that the leg passes them.
+fn candidates_on(leg: any Leg, bystander: Position) -> List<Candidate> {
+  leaving = leg.closing_rate(0.0, bystander)
+  arriving = leg.closing_rate(1.0, bystander)
+
+  // On a leg that circles the bystander, the signs of those rates are only rounding.
+  is_circling = max(leaving.abs(), arriving.abs()) <= tolerance.to_radians()
+
+  var candidates: List<Candidate> = [candidate(leg, 0.0, bystander, is_circling or leaving <= 0.0)]
+  if leg.dip_between_ends(bystander) is some(fraction) {
+    candidates.push(candidate(leg, fraction, bystander, true))
+  }
+
+  candidates.push(candidate(leg, 1.0, bystander, is_circling or arriving >= 0.0))
+  candidates
+}
+
+fn candidate(leg: any Leg, fraction: Fraction, bystander: Position, is_dip: Bool) -> Candidate {
+  Candidate { fraction, arc: arc_between(leg.point(fraction), bystander), is_dip }
+}

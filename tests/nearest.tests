@@ -1,0 +1,93 @@
+import math { pi }
+import random { Rng }
+import sphere { Leg, Nearest, Position }
+import ./model { rounding, unit_sphere }
+import ./places
+
+fn any_nearest(leg: any Leg, bystander: Position) -> Nearest {
+  leg.nearest_point(bystander) catch :equally_near(first) { first }
+}
+
+// Along the equator, both kinds of leg take the same route.
+fn nearest_on_equator(bystander: Position) -> Nearest {
+  (from, to) = (Position(0.0, 10.0), Position(0.0, 50.0))
+  if each(true, false) {
+    unit_sphere().great_circle(from, to).nearest_point(bystander)
+  } else {
+    unit_sphere().rhumb(from, to).nearest_point(bystander)
+  }
+}
+
+test "the nearest point is abreast of the bystander" {
+  nearest = nearest_on_equator(Position(30.0, 20.0))
+  expect model.angle(nearest.position, Position(0.0, 20.0)) <= rounding
+  expect nearest.fraction.is_near(0.25, rounding)
+  expect nearest.distance.meters.is_near(pi / 6.0, rounding)
+}
+
+test "it's an end if the leg stops short" {
+  expect nearest_on_equator(Position(5.0, each(10.0, 0.0, -149.0))).position == Position(0.0, 10.0)
+  expect nearest_on_equator(Position(5.0, each(60.0, -151.0))).position == Position(0.0, 50.0)
+}
+
+test "a point just inside an end isn't mistaken for the end" {
+  longitude = each(10.00000001, 49.99999999)
+  nearest = nearest_on_equator(Position(30.0, longitude))
+  expect model.angle(nearest.position, Position(0.0, longitude)) <= rounding
+}
+
+test "a tie between the ends, or among all points, is reported with the first" {
+  bystander = each(Position(20.0, -150.0), Position(90.0, 0.0), Position(-90.0, 0.0))
+  expect nearest_on_equator(bystander) fails :equally_near(first) and first.fraction == 0.0
+}
+
+test "a leg that circles the bystander is a tie, despite rounding" {
+  parallel = unit_sphere().rhumb(Position(70.0, 0.0), Position(70.0, 100.0))
+  expect parallel.nearest_point(Position(90.0, 0.0)) fails :equally_near(_)
+  for tenths in 0..900 {
+    (from, to) = (Position(-20.0, F64(tenths) / 10.0), Position(50.0, F64(tenths) / 10.0))
+    bystander = Position(0.0, F64(tenths + 900) / 10.0)
+    expect unit_sphere().great_circle(from, to).nearest_point(bystander) fails :equally_near(_)
+    expect unit_sphere().rhumb(from, to).nearest_point(bystander) fails :equally_near(_)
+  }
+}
+
+test "a leg that goes nowhere has one nearest point" {
+  place = each(Position(90.0, 0.0), Position(1.0, 2.0))
+  expect unit_sphere().great_circle(place, place).nearest_point(Position(0.0, 0.0)).position
+    == place
+  expect unit_sphere().rhumb(place, place).nearest_point(Position(0.0, 0.0)).position == place
+}
+
+fn expect_nothing_nearer(edit rng: Rng, leg: any Leg) {
+  bystander = places.related_place(edit rng, leg.point_at(F64(rng.below(9)) / 8.0))
+  nearest = any_nearest(leg, bystander)
+  searched = model.least(fraction => model.angle(leg.point_at(fraction), bystander))
+  expect nearest.position == leg.point_at(nearest.fraction)
+  expect nearest.distance.meters.is_near(model.angle(nearest.position, bystander), rounding)
+  expect nearest.distance.meters <= searched + model.tolerance + rounding
+}
+
+test "a search along the leg finds nothing nearer" (seed: u32) {
+  var rng = random.new(seed)
+  for _ in 0..20 {
+    (from, to) = places.any_pair(edit rng)
+    expect_nothing_nearer(edit rng, unit_sphere().great_circle(from, to) catch _ { continue })
+    expect_nothing_nearer(edit rng, unit_sphere().rhumb(from, to) catch _ { continue })
+  }
+}
+
+fn expect_own_nearest(leg: any Leg, fraction: F64) {
+  point = leg.point_at(fraction)
+  expect model.angle(leg.nearest_point(point).position, point) <= model.tolerance + rounding
+}
+
+test "a point of the leg is its own nearest point, and never a tie" (seed: u32) {
+  var rng = random.new(seed)
+  for _ in 0..50 {
+    (from, to) = places.any_pair(edit rng)
+    fraction = F64(rng.below(8)) / 7.0
+    expect_own_nearest(unit_sphere().great_circle(from, to) catch _ { continue }, fraction)
+    expect_own_nearest(unit_sphere().rhumb(from, to) catch _ { continue }, fraction)
+  }
+}
