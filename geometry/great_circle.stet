@@ -4,10 +4,11 @@ import vectors { Vec2, vec2 }
 import ./degrees { atan2, sin_cos, tolerance }
 import ./leg { Fraction, Leg }
 import ./measures { Bearing, Latitude, Length }
+import ./nearest { is_on }
 import ./position { Position }
 import ./radius { Radius }
 import ./reason { NoSingleAnswer }
-import ./view { View }
+import ./view { View, are_apart }
 
 pub type GreatCircleLeg {
   from: Position,
@@ -86,4 +87,37 @@ pub fn GreatCircleLeg.final_bearing(self) -> Bearing fails NoSingleAnswer {
 fn GreatCircleLeg.bearing_of(self, heading: Vec2<F64>) -> Bearing fails NoSingleAnswer {
   if @arc <= tolerance { fail :same_place }
   Bearing.toward(heading)
+}
+
+// Where two legs cross or touch, or none if they don't meet. It fails with `:overlap` if they share
+// a stretch. The radius plays no part, so the legs may come from different spheres.
+pub fn GreatCircleLeg.crossing(self, other: GreatCircleLeg) -> Position? fails NoSingleAnswer {
+  // Legs that overlap do so from one end to another. Trying the ends first also means that legs
+  // which only touch get that end unchanged, and can't miss each other by rounding.
+  shared_ends = [@from, @to, other.from, other.to].filter(end => is_on_both(self, other, end))
+  if shared_ends.first() is some(first) {
+    if shared_ends.any(end => are_apart(end, first)) { fail :overlap }
+    return first
+  }
+
+  meeting = @first_meeting_of_circles(other)
+  if is_on_both(self, other, meeting) { meeting } else { none }
+}
+
+fn is_on_both(a: GreatCircleLeg, b: GreatCircleLeg, place: Position) -> Bool {
+  is_on(a, place) and is_on(b, place)
+}
+
+// The whole circles meet at two opposite points. A leg is under half a circle, so it can only reach
+// the first of them.
+fn GreatCircleLeg.first_meeting_of_circles(self, other: GreatCircleLeg) -> Position {
+  // At an arc around this circle, the offset is at_start * cos(arc) + at_quarter * sin(arc).
+  at_start = other.sideways_offset(@from)
+  at_quarter = other.sideways_offset(@around_circle(90.0))
+  @around_circle(atan2(-at_start, at_quarter).floor_mod(180.0))
+}
+
+// How far a place on the unit sphere is to the left of the leg's plane.
+fn GreatCircleLeg.sideways_offset(self, place: Position) -> F64 {
+  @departure.cross(View.of(place, observer: @from).level)
 }

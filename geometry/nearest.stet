@@ -39,6 +39,11 @@ pub fn find(leg: any Leg, bystander: Position) -> Nearest fails NoSingleAnswer {
   nearest
 }
 
+// Whether a place is within the tolerance of a leg.
+pub fn is_on(leg: any Leg, place: Position) -> Bool {
+  candidates_on(leg, place).any(each => each.arc <= tolerance)
+}
+
 // The ends, and any dip between them, in the order that the leg passes them.
 fn candidates_on(leg: any Leg, bystander: Position) -> List<Candidate> {
   leaving = leg.closing_rate(0.0, bystander)

@@ -11,6 +11,8 @@ pub type NoSingleAnswer =
   | same_place
   // Several points of the leg are nearest to the bystander. This is the first that it passes.
   | equally_near(Nearest)
+  // Two legs share a stretch, so they meet at more than one point.
+  | overlap
 
 NoSingleAnswer is Shown {
   fn text(self) -> LogLine {
@@ -19,6 +21,7 @@ NoSingleAnswer is Shown {
       :east_or_west => "the ends are on opposite meridians, so east and west are equally short"
       :same_place => "the ends are the same place, so the leg has no bearing"
       :equally_near(_) => "several points of the leg are equally near"
+      :overlap => "the legs overlap, so they meet at more than one point"
     }
   }
 }

@@ -71,3 +71,19 @@ pub fn least(value_at: fn(F64) -> F64) -> F64 {
 
   least_value
 }
+
+// Where two shortest routes cross. It's only right for routes that are in no special relation.
+pub fn crossing(a: Position, b: Position, c: Position, d: Position) -> Vec3<F64>? {
+  (first, second) = (vector(a).cross(vector(b)), vector(c).cross(vector(d)))
+  line = first.cross(second).normalize_or_zero()
+  for point in [line, -line] {
+    if is_between(a, point, b) and is_between(c, point, d) { return point }
+  }
+
+  none
+}
+
+fn is_between(from: Position, point: Vec3<F64>, to: Position) -> Bool {
+  axis = vector(from).cross(vector(to))
+  vector(from).cross(point).dot(axis) >= 0.0 and point.cross(vector(to)).dot(axis) >= 0.0
+}
