@@ -72,7 +72,15 @@ pub fn Leg.nearest_point(self, bystander: Position) -> Nearest fails NoSingleAns
     fails :equally_near(first) and identical(first.position, @point_at(first.fraction))
   }
 
-  nearest.find(self, bystander)
+  choice = nearest.choose(self, bystander)
+  found = Nearest {
+    position: @point(choice.fraction),
+    fraction: choice.fraction,
+    distance: @radius().length_of(choice.arc),
+  }
+
+  if choice.is_tied { fail :equally_near(found) }
+  found
 }
 
 // The farthest north that the leg gets.

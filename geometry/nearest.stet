@@ -4,7 +4,6 @@ import ./degrees { tolerance }
 import ./leg { Fraction, Leg }
 import ./measures { Length }
 import ./position { Position }
-import ./reason { NoSingleAnswer }
 import ./view { arc_between, are_apart }
 
 pub data Nearest {
@@ -18,25 +17,21 @@ pub data Nearest {
 // A point that may be the nearest. It's a dip if no small step along the leg gets any nearer.
 data Candidate { fraction: Fraction, arc: F64, is_dip: Bool }
 
-pub fn find(leg: any Leg, bystander: Position) -> Nearest fails NoSingleAnswer {
+// Where on the leg the first nearest point is, and whether another is as near.
+pub data Choice { fraction: Fraction, arc: F64, is_tied: Bool }
+
+pub fn choose(leg: any Leg, bystander: Position) -> Choice {
   candidates = candidates_on(leg, bystander)
   least = candidates.min_by(each => each.arc) else panic("a leg's ends are always candidates")
 
   // Distance barely changes around a dip, so an end that's centimeters from one can look as near.
   // Preferring dips keeps that end from being chosen, or from counting as a tie.
   dips = candidates.filter(each => each.is_dip and each.arc <= least.arc + tolerance)
+
+  // Rounding could hide a dip that's right at an end, and then that end is the least.
   chosen = dips.first() else least
-  nearest = Nearest {
-    position: leg.point(chosen.fraction),
-    fraction: chosen.fraction,
-    distance: leg.radius().length_of(chosen.arc),
-  }
-
-  if dips.any(dip => are_apart(leg.point(dip.fraction), nearest.position)) {
-    fail :equally_near(nearest)
-  }
-
-  nearest
+  is_tied = dips.any(dip => are_apart(leg.point(dip.fraction), leg.point(chosen.fraction)))
+  Choice { fraction: chosen.fraction, arc: chosen.arc, is_tied }
 }
 
 // Whether a place is within the tolerance of a leg.
