@@ -13,3 +13,10 @@
 5. A great-circle leg is the shortest route, and a rhumb leg holds one heading all the way.
 6. No point of a leg is above its highest latitude, and the leg does reach it.
 7. I never get a NaN or an angle that's out of range, even at a pole or across the 180th meridian.
+
+## Other rules
+- A radius must be over 0, and small enough that its circumference is a finite float.
+- A distance past a leg's end is refused, and isn't clamped or carried on around the sphere.
+- Legs that only touch meet at the end that touches, which is returned unchanged.
+- A crossing ignores the radius, so its legs may come from different spheres.
+- Only memory limits how many parts a leg is divided into.
