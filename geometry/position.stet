@@ -46,6 +46,15 @@ internal fn Position.longitude_gap(self, other: Position) -> F64 {
   to - from
 }
 
+// How many degrees of longitude `other` lies to the east of the meridian that's opposite this one.
+internal fn Position.longitude_gap_from_opposite(self, other: Position) -> F64 {
+  (from, to) = (@longitude.degrees, other.longitude.degrees)
+
+  // If the gap is small, the larger longitude is about 90 or more, so turning that one is exact.
+  if to.abs() >= from.abs() { return (to - 180.0.copysign(to)) - from }
+  to - (from - 180.0.copysign(from))
+}
+
 // Whether two places are at the ends of a line through the sphere's center.
 pub fn Position.is_opposite(self, other: Position) -> Bool {
   (@latitude.degrees + other.latitude.degrees).abs() <= tolerance

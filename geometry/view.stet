@@ -2,7 +2,7 @@
 // the sphere, keeps the direction of a very short or a nearly opposite leg accurate.
 
 import vectors { Vec2, vec2 }
-import ./degrees { atan2, cos, sin, sin_cos, tolerance }
+import ./degrees { atan2, sin, sin_cos, tolerance }
 import ./position { Position }
 
 // A place on the unit sphere, in the axes of an observer who stands on it.
@@ -18,18 +18,26 @@ internal fn View.of(target: Position, observer: Position) -> View {
   (from, to) = (observer.latitude.degrees, target.latitude.degrees)
   (sin_from, cos_from) = sin_cos(from)
   (sin_to, cos_to) = sin_cos(to)
-  gap = observer.longitude_gap(target)
-  (sin_gap, cos_gap) = sin_cos(gap)
+  (sin_gap, cos_gap) = sin_cos(observer.longitude_gap(target))
+  up = sin_from * sin_to + cos_from * cos_to * cos_gap
 
-  // Both forms equal cos_from * sin_to - sin_from * cos_to * cos_gap, which loses its digits when
-  // the places are close together or nearly opposite.
-  north = if cos_gap >= 0.0 {
-    sin(to - from) + 2.0 * sin_from * cos_to * sin(gap / 2.0).powi(2)
+  // Both northward parts equal cos_from * sin_to - sin_from * cos_to * cos_gap, which loses its
+  // digits when the places are close together or nearly opposite. So a place is measured from the
+  // observer if it's on the same half of the sphere, and otherwise from the observer's opposite.
+  // Either way the small angles are exact, where one near 180 degrees would be rounded.
+  level = if up >= 0.0 {
+    vec2(cos_to * sin_gap, sin(to - from) + sin_from * cos_to * versine(sin_gap, cos_gap))
   } else {
-    sin(to + from) - 2.0 * sin_from * cos_to * cos(gap / 2.0).powi(2)
+    (sin_past, cos_past) = sin_cos(observer.longitude_gap_from_opposite(target))
+    vec2(-cos_to * sin_past, sin(to + from) - sin_from * cos_to * versine(sin_past, cos_past))
   }
 
-  View { level: vec2(cos_to * sin_gap, north), up: sin_from * sin_to + cos_from * cos_to * cos_gap }
+  View { level, up }
+}
+
+// One minus an angle's cosine, in a form that keeps its digits when the angle is small.
+fn versine(sine: F64, cosine: F64) -> F64 {
+  if cosine > 0.0 { sine * sine / (1.0 + cosine) } else { 1.0 - cosine }
 }
 
 // The angle between the observer and the place, in degrees at the sphere's center.
