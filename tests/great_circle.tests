@@ -3,6 +3,7 @@ import random
 import sphere { Leg, Position, Sphere }
 import ./model { rounding, unit_sphere }
 import ./places
+import ./route { Route }
 
 // The answers were worked out separately, in 60-digit arithmetic.
 test "lengths and bearings between cities" {
@@ -74,5 +75,24 @@ test "following a leg's bearing for its length reaches its other end" (seed: u32
     expect unit_sphere().great_circle(from, to).length().meters.is_near(arc, rounding)
     expect from.is_pole() or model.is_at(model.travel(from, initial, arc), to)
     expect to.is_pole() or model.is_at(model.travel(to, final, -arc), from)
+  }
+}
+
+// Reaching the other end says little about a nearly opposite leg, since any bearing nearly does.
+test "a leg's points and bearings are those of the true shortest route" (seed: u32) {
+  var rng = random.new(seed)
+  for _ in 0..10 {
+    (from, to) = places.leg_ends(edit rng)
+    leg = unit_sphere().great_circle(from, to) catch :opposite_ends { continue }
+    truth = Route(from, to)
+    for fraction in [0.5, rng.float()] {
+      expect model.is_at(truth.point_at(fraction), leg.point_at(fraction))
+    }
+
+    (initial, final) = bearings(from, to) catch :same_place { continue }
+    for (end, bearing) in [(from, initial), (to, final)] {
+      heading = truth.heading(model.vector(end))
+      expect end.is_pole() or (model.travel(end, bearing, pi / 2.0) - heading).length() <= rounding
+    }
   }
 }

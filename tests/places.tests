@@ -38,6 +38,13 @@ pub fn any_pair(edit rng: Rng) -> (Position, Position) {
   (first, related_place(edit rng, first))
 }
 
+// As `any_pair`, but about half of these are within a degree of opposite.
+pub fn leg_ends(edit rng: Rng) -> (Position, Position) {
+  if rng.chance(0.5) { return any_pair(edit rng) }
+  first = any_place(edit rng)
+  (first, near(edit rng, model.opposite(first)))
+}
+
 pub fn near(edit rng: Rng, place: Position) -> Position {
   latitude = place.latitude.degrees + nudge(edit rng)
   Position(latitude.clamp(-90.0, 90.0), place.longitude.degrees + nudge(edit rng))
