@@ -2,6 +2,7 @@ import random
 import sphere { GreatCircleLeg, Leg, Position }
 import ./model { rounding, unit_sphere }
 import ./places
+import ./route { Route }
 
 fn leg(from: (F64, F64), to: (F64, F64)) -> GreatCircleLeg {
   unit_sphere().great_circle(Position(from.0, from.1), Position(to.0, to.1))
@@ -76,6 +77,49 @@ fn is_on(route: GreatCircleLeg, place: Position) -> Bool {
     <= model.tolerance + rounding
 }
 
+// Checks the answer, in both orders, against the true routes between the legs' ends.
+fn expect_crossing_of_model(a: GreatCircleLeg, b: GreatCircleLeg) {
+  (first, second) = (Route(a.from(), a.to()), Route(b.from(), b.to()))
+  for (one, other) in [(a, b), (b, a)] {
+    found = one.crossing(other) catch :overlap {
+      expect shared_span(first, second, model.tolerance + rounding)
+        > 2.0 * model.tolerance - rounding
+      continue
+    }
+
+    expect shared_span(first, second, model.tolerance - rounding)
+      <= 4.0 * model.tolerance + rounding
+    if found is some(point) {
+      expect first.angle_to_both(second, model.vector(point)) <= model.tolerance + rounding
+    } else {
+      expect not first.meets(second)
+    }
+  }
+}
+
+// The greatest angle between two ends that are each within some angle of both routes.
+fn shared_span(a: Route, b: Route, within: F64) -> F64 {
+  ends = [a.from, a.to, b.from, b.to].filter(end => a.angle_to_both(b, model.vector(end)) <= within)
+  ends.flat_map(end => ends.map(other => model.angle(end, other))).max() else 0.0
+}
+
+test "legs meet when their true routes do, however nearly opposite their ends" (seed: u32) {
+  var rng = random.new(seed)
+  for _ in 0..10 {
+    (from, to) = places.leg_ends(edit rng)
+    first = unit_sphere().great_circle(from, to) catch :opposite_ends { continue }
+    start = places.related_place(edit rng, first.point_at(F64(rng.below(8)) / 7.0))
+    end = match rng.below(3) {
+      0 => places.near(edit rng, model.opposite(start))
+      1 => places.related_place(edit rng, start)
+      else => first.point_at(rng.float())
+    }
+
+    second = unit_sphere().great_circle(start, end) catch :opposite_ends { continue }
+    expect_crossing_of_model(first, second)
+  }
+}
+
 test "a leg that's drawn through a point of another meets it, on both legs" (seed: u32) {
   var rng = random.new(seed)
   for _ in 0..20 {
@@ -88,9 +132,14 @@ test "a leg that's drawn through a point of another meets it, on both legs" (see
     onward = unit_sphere().great_circle(shared, model.opposite(start)) catch _ { continue }
     end = onward.point_at(rng.float() / 2.0)
 
-    // Rounding the ends of a nearly opposite leg swings its middle, so that it would really miss.
-    if model.angle(start, end) > 3.0 { continue }
-    second = unit_sphere().great_circle(start, end)
+    second = unit_sphere().great_circle(start, end) catch :opposite_ends { continue }
+
+    // Rounding the ends of a nearly opposite leg swings its middle, so that it may really miss.
+    if model.angle(start, end) > 3.0 {
+      expect_crossing_of_model(first, second)
+      continue
+    }
+
     found = first.crossing(second) catch :overlap {
       expect [from, to, start, end].count(point => is_on(first, point) and is_on(second, point))
         >= 2

@@ -19,9 +19,9 @@ pub fn vector(place: Position) -> Vec3<F64> {
   vec3(latitude.cos() * longitude.cos(), latitude.cos() * longitude.sin(), latitude.sin())
 }
 
-pub fn angle(a: Position, b: Position) -> F64 {
-  vector(a).cross(vector(b)).length().atan2(vector(a).dot(vector(b)))
-}
+pub fn angle(a: Position, b: Position) -> F64 { angle_between(vector(a), vector(b)) }
+
+pub fn angle_between(a: Vec3<F64>, b: Vec3<F64>) -> F64 { a.cross(b).length().atan2(a.dot(b)) }
 
 pub fn opposite(place: Position) -> Position {
   Position(-place.latitude.degrees, place.longitude.degrees + 180.0)

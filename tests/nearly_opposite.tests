@@ -71,3 +71,21 @@ test "a leg of either kind from or to a pole follows the other end's meridian" (
     }
   }
 }
+
+test "a nearly opposite leg along a meridian meets every leg that reaches it" (seed: u32) {
+  var rng = random.new(seed)
+  globe = unit_sphere()
+  for digits in 0..=11 {
+    middle = places.ordinary_place(edit rng)
+    (latitude, longitude) = (middle.latitude.degrees, middle.longitude.degrees)
+    north = Position(90.0 - F64(rng.below(2)) * 10.0.powi(-digits), longitude)
+    south = Position((1.0 + rng.float()) * 10.0.powi(-digits) - 90.0, longitude)
+    aside = Position(latitude, longitude + 1.0 + 170.0 * rng.float())
+    for long in [globe.great_circle(north, south), globe.great_circle(south, north)] {
+      expect long.crossing(globe.great_circle(aside, middle)) == middle
+      expect long.crossing(
+        globe.great_circle(middle, Position(latitude + 1.0, longitude))
+      ) fails :overlap
+    }
+  }
+}
