@@ -44,8 +44,19 @@ pub fn Leg.point_at(self, fraction: F64) -> Position fails OutOfRange {
 
 // The point that's reached after covering a distance along the leg.
 pub fn Leg.point_after(self, distance: Length) -> Position fails OutOfRange {
-  if distance.meters > @length().meters { fail :past_the_end(distance.meters) }
-  if distance.meters == 0.0 { @from() } else { @point(share(distance.meters, @length().meters)) }
+  spec covered = distance.meters
+  spec whole = @length().meters
+
+  claim if covered <= whole { succeeds } else { fails :past_the_end(_) }
+  claim if covered == 0.0 { succeeds and identical(result, @from()) }
+  claim if 0.0 < covered < whole { succeeds and identical(result, @point_at(covered / whole)) }
+  claim if 0.0 < covered and covered == whole { succeeds and identical(result, @to()) }
+
+  length = @length()
+  if distance.meters > length.meters { fail :past_the_end(distance.meters) }
+  if distance.meters == 0.0 { return @from() }
+  if distance.meters == length.meters { return @to() }
+  @point(share(distance.meters, length.meters))
 }
 
 // The points that cut the leg into parts of equal length, including both of its ends.
@@ -54,6 +65,10 @@ pub fn Leg.divide(self, parts: Int) -> List<Position> fails OutOfRange {
   claim if succeeds { result.size == parts + 1 }
   claim if succeeds {
     identical(result[0], @from()) and identical(result[parts], @to())
+  }
+
+  claim if succeeds {
+    every part in 1..parts { identical(result[part], @point_at(F64(part) / F64(parts))) }
   }
 
   if parts < 1 { fail :parts(parts) }

@@ -59,3 +59,21 @@ test "a great-circle leg's parts are equal, and add up to the shortest distance"
     }
   }
 }
+
+test "the point after a distance is that far along a leg of either kind" (seed: u32) {
+  var rng = random.new(seed)
+  earth = Sphere.earth()
+  slack = rounding * earth.radius().meters
+  for _ in 0..20 {
+    (from, to) = places.leg_ends(edit rng)
+    shortest = earth.great_circle(from, to) catch :opposite_ends { continue }
+    short_way = Length.from_meters(rng.float() * shortest.length().meters)
+    covered = earth.distance(from, shortest.point_after(short_way))
+    expect covered.meters.is_near(short_way.meters, slack)
+
+    steady = earth.rhumb(from, to) catch :east_or_west { continue }
+    long_way = Length.from_meters(rng.float() * steady.length().meters)
+    sailed = earth.rhumb_distance(from, steady.point_after(long_way))
+    expect sailed.meters.is_near(long_way.meters, slack)
+  }
+}
