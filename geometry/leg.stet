@@ -6,6 +6,7 @@ import ./nearest { Nearest }
 import ./position { Position }
 import ./radius { Radius }
 import ./reason { NoSingleAnswer }
+import ./view { arc_between }
 
 // A share of a leg's length.
 pub type Fraction = F64 where 0.0 <= it <= 1.0
@@ -87,6 +88,18 @@ pub fn Leg.nearest_point(self, bystander: Position) -> Nearest fails NoSingleAns
     fails :equally_near(first) and identical(first.position, @point_at(first.fraction))
   }
 
+  claim if succeeds {
+    @has_true_distance(result, bystander)
+  } else {
+    fails :equally_near(first) and @has_true_distance(first, bystander)
+  }
+
+  claim if succeeds {
+    @is_as_near_as_ends(result.position, bystander)
+  } else {
+    fails :equally_near(first) and @is_as_near_as_ends(first.position, bystander)
+  }
+
   choice = nearest.choose(self, bystander)
   found = Nearest {
     position: @point(choice.fraction),
@@ -96,6 +109,15 @@ pub fn Leg.nearest_point(self, bystander: Position) -> Nearest fails NoSingleAns
 
   if choice.is_tied { fail :equally_near(found) }
   found
+}
+
+spec fn Leg.has_true_distance(self, found: Nearest, bystander: Position) -> Bool {
+  identical(found.distance, @radius().length_of(arc_between(found.position, bystander)))
+}
+
+spec fn Leg.is_as_near_as_ends(self, point: Position, bystander: Position) -> Bool {
+  arc_between(point, bystander) <= arc_between(@from(), bystander) + 1e-12
+    and arc_between(point, bystander) <= arc_between(@to(), bystander) + 1e-12
 }
 
 // The farthest north that the leg gets.

@@ -4,7 +4,7 @@ import ./degrees { tolerance }
 import ./leg { Fraction, Leg }
 import ./measures { Length }
 import ./position { Position }
-import ./view { arc_between, are_apart }
+import ./view { Arc, arc_between, are_apart }
 
 pub data Nearest {
   position: Position,
@@ -15,13 +15,29 @@ pub data Nearest {
 }
 
 // A point that may be the nearest. It's a dip if no small step along the leg gets any nearer.
-data Candidate { fraction: Fraction, arc: F64, is_dip: Bool }
+data Candidate { fraction: Fraction, arc: Arc, is_dip: Bool }
 
 // Where on the leg the first nearest point is, and whether another is as near.
-pub data Choice { fraction: Fraction, arc: F64, is_tied: Bool }
+pub data Choice { fraction: Fraction, arc: Arc, is_tied: Bool }
 
 pub fn choose(leg: any Leg, bystander: Position) -> Choice {
+  claim identical(result.arc, arc_between(leg.point(result.fraction), bystander))
+  claim result.arc <= arc_between(leg.from(), bystander) + 1e-12
+  claim result.arc <= arc_between(leg.to(), bystander) + 1e-12
+
   candidates = candidates_on(leg, bystander)
+  (chosen, dips) = nearest_of(candidates)
+  prove chosen.arc <= candidates[0].arc + 1e-12
+  prove chosen.arc <= candidates[candidates.size - 1].arc + 1e-12
+  is_tied = dips.any(dip => are_apart(leg.point(dip.fraction), leg.point(chosen.fraction)))
+  Choice { fraction: chosen.fraction, arc: chosen.arc, is_tied }
+}
+
+// The first of the nearest candidates, and all the dips that are as near.
+fn nearest_of(candidates: [Candidate]) -> (Candidate, List<Candidate>) {
+  claim any each in candidates { identical(each, result.0) }
+  claim every each in candidates { result.0.arc <= each.arc + 1e-12 }
+
   least = candidates.min_by(each => each.arc) else panic("a leg's ends are always candidates")
 
   // Distance barely changes around a dip, so an end that's centimeters from one can look as near.
@@ -29,9 +45,7 @@ pub fn choose(leg: any Leg, bystander: Position) -> Choice {
   dips = candidates.filter(each => each.is_dip and each.arc <= least.arc + tolerance)
 
   // Rounding could hide a dip that's right at an end, and then that end is the least.
-  chosen = dips.first() else least
-  is_tied = dips.any(dip => are_apart(leg.point(dip.fraction), leg.point(chosen.fraction)))
-  Choice { fraction: chosen.fraction, arc: chosen.arc, is_tied }
+  (dips.first() else least, dips)
 }
 
 // Whether a place is within the tolerance of a leg.
@@ -41,6 +55,11 @@ pub fn is_on(leg: any Leg, place: Position) -> Bool {
 
 // The ends, and any dip between them, in the order that the leg passes them.
 fn candidates_on(leg: any Leg, bystander: Position) -> List<Candidate> {
+  claim result.size >= 2 and result[0].fraction == 0.0 and result[result.size - 1].fraction == 1.0
+  claim every each in result {
+    identical(each.arc, arc_between(leg.point(each.fraction), bystander))
+  }
+
   leaving = leg.closing_rate(0.0, bystander)
   arriving = leg.closing_rate(1.0, bystander)
 

@@ -40,10 +40,15 @@ fn versine(sine: F64, cosine: F64) -> F64 {
   if cosine > 0.0 { sine * sine / (1.0 + cosine) } else { 1.0 - cosine }
 }
 
-// The angle between the observer and the place, in degrees at the sphere's center.
-internal fn View.arc(self) -> F64 { atan2(@level.x.hypot(@level.y), @up) }
+// The angle between two places, in degrees at the sphere's center. It's never a NaN, which would
+// fail every comparison, so that legs would silently miss each other.
+pub type Arc = F64 where 0.0 <= it <= 180.0
 
-pub fn arc_between(from: Position, to: Position) -> F64 { View.of(to, from).arc() }
+internal fn View.arc(self) -> Arc {
+  Arc.of(atan2(@level.x.hypot(@level.y), @up)) else panic("an arc is at most half a circle")
+}
+
+pub fn arc_between(from: Position, to: Position) -> Arc { View.of(to, from).arc() }
 
 // The place that's seen, which undoes `View.of`.
 internal fn View.target(self, observer: Position) -> Position {

@@ -36,6 +36,17 @@ test "a point just inside an end isn't mistaken for the end" {
   expect model.angle(nearest.position, Position(0.0, longitude)) <= rounding
 }
 
+// On the great-circle leg to 80°S 120°E, rounding puts the dip just past the end.
+test "a leg's end is its own nearest point, whichever way rounding goes" {
+  for latitude in -80..=80 by 10 {
+    for longitude in 10..=170 by 10 {
+      (from, to) = (Position(10.0, 0.0), Position(F64(latitude), F64(longitude)))
+      expect_own_nearest(unit_sphere().great_circle(from, to), 1.0)
+      expect_own_nearest(unit_sphere().rhumb(from, to), 1.0)
+    }
+  }
+}
+
 test "a tie between the ends, or among all points, is reported with the first" {
   bystander = each(Position(20.0, -150.0), Position(90.0, 0.0), Position(-90.0, 0.0))
   expect nearest_on_equator(bystander) fails :equally_near(first) and first.fraction == 0.0
