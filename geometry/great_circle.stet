@@ -4,7 +4,7 @@ import vectors { Vec2, vec2 }
 import ./degrees { atan2, sin_cos, tolerance }
 import ./leg { Fraction, Leg }
 import ./measures { Bearing, Latitude, Length }
-import ./nearest { is_on }
+import ./nearest { is_on, passes }
 import ./position { Position }
 import ./radius { Radius }
 import ./reason { NoSingleAnswer }
@@ -92,6 +92,36 @@ fn GreatCircleLeg.bearing_of(self, heading: Vec2<F64>) -> Bearing fails NoSingle
 // Where two legs cross or touch, or none if they don't meet. It fails with `:overlap` if they share
 // a stretch. The radius plays no part, so the legs may come from different spheres.
 pub fn GreatCircleLeg.crossing(self, other: GreatCircleLeg) -> Position? fails NoSingleAnswer {
+  spec ends = [@from, @to, other.from, other.to]
+
+  // A crossing is on both legs.
+  claim if succeeds and result is some(point) { both_pass(self, other, point) }
+
+  // Legs that have an end in common never miss each other.
+  claim if succeeds and (any end in [@from, @to] { end == other.from or end == other.to }) {
+    result is not none
+  }
+
+  // If an end is found on both legs, a single answer is an unchanged end at that same place.
+  claim if succeeds {
+    every touching in ends {
+      if is_on_both(self, other, touching) {
+        result is some(point)
+          and not are_apart(touching, point)
+          and any end in ends { identical(end, point) }
+      }
+    }
+  }
+
+  // Legs are only said to overlap if they have two separate places in common.
+  claim if fails {
+    fails :overlap and any a in ends {
+      any b in ends {
+        are_apart(a, b) and both_pass(self, other, a) and both_pass(self, other, b)
+      }
+    }
+  }
+
   // Legs that overlap do so from one end to another. Trying the ends first also means that legs
   // which only touch get that end unchanged, and can't miss each other by rounding.
   shared_ends = [@from, @to, other.from, other.to].filter(end => is_on_both(self, other, end))
@@ -102,6 +132,10 @@ pub fn GreatCircleLeg.crossing(self, other: GreatCircleLeg) -> Position? fails N
 
   meeting = @first_meeting_of_circles(other)
   if is_on_both(self, other, meeting) { meeting } else { none }
+}
+
+spec fn both_pass(a: GreatCircleLeg, b: GreatCircleLeg, place: Position) -> Bool {
+  passes(a, place) and passes(b, place)
 }
 
 fn is_on_both(a: GreatCircleLeg, b: GreatCircleLeg, place: Position) -> Bool {

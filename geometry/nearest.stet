@@ -50,7 +50,18 @@ fn nearest_of(candidates: [Candidate]) -> (Candidate, List<Candidate>) {
 
 // Whether a place is within the tolerance of a leg.
 pub fn is_on(leg: any Leg, place: Position) -> Bool {
+  claim if result { passes(leg, place) }
+  claim if place == leg.from() or place == leg.to() { result }
+
+  if place == leg.from() or place == leg.to() { return true }
   candidates_on(leg, place).any(each => each.arc <= tolerance)
+}
+
+// The place is an end, or is within 1e-12 degrees of a point that `point_at` gives.
+pub spec fn passes(leg: any Leg, place: Position) -> Bool {
+  place == leg.from()
+    or place == leg.to()
+    or any fraction: Fraction { arc_between(leg.point(fraction), place) <= 1e-12 }
 }
 
 // The ends, and any dip between them, in the order that the leg passes them.
