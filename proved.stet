@@ -1,10 +1,51 @@
 // Laws that tie several of the package's calls together. This file is only here for its proofs, and
 // users can't import it.
 
-import ./sphere { GreatCircleLeg, Leg, Length, Position, RhumbLeg }
+import ./sphere { GreatCircleLeg, Leg, Length, Position, RhumbLeg, Sphere }
 
 // A method that both kinds of leg share is only proved for the kinds that something calls it on.
 pub fn call_shared_methods(shortest: GreatCircleLeg, steady: RhumbLeg, distance: Length) {
   _ = (shortest.point_after(distance), steady.point_after(distance))
   _ = (shortest.lowest_latitude(), steady.lowest_latitude())
+}
+
+// A leg's length is the sphere's distance between its ends.
+pub fn great_circle_lengths(globe: Sphere, from: Position, to: Position) -> (Length, Length) {
+  claim if succeeds { identical(result.0, result.1) }
+
+  (globe.great_circle(from, to).length(), globe.distance(from, to))
+}
+
+pub fn rhumb_lengths(globe: Sphere, from: Position, to: Position) -> (Length, Length) {
+  claim if succeeds { identical(result.0, result.1) }
+
+  (globe.rhumb(from, to).length(), globe.rhumb_distance(from, to))
+}
+
+// A leg of either kind measures to its nearest point just as the sphere that it came from would.
+pub fn great_circle_clearances(
+  globe: Sphere,
+  from: Position,
+  to: Position,
+  bystander: Position,
+) -> (Length, Length) {
+  claim if succeeds { identical(result.0, result.1) }
+
+  nearest = globe.great_circle(from, to).nearest_point(bystander) catch :equally_near(first) {
+    first
+  }
+
+  (nearest.distance, globe.distance(nearest.position, bystander))
+}
+
+pub fn rhumb_clearances(
+  globe: Sphere,
+  from: Position,
+  to: Position,
+  bystander: Position,
+) -> (Length, Length) {
+  claim if succeeds { identical(result.0, result.1) }
+
+  nearest = globe.rhumb(from, to).nearest_point(bystander) catch :equally_near(first) { first }
+  (nearest.distance, globe.distance(nearest.position, bystander))
 }

@@ -5,6 +5,7 @@ pub module
 
 must only panic explicitly
 
+import math { tau }
 import ./geometry/great_circle
 import ./geometry/leg
 import ./geometry/measures
@@ -32,7 +33,12 @@ const earth_mean_radius_meters = 6_371_008.8
 
 pub type Sphere { size: Radius }
 
-pub fn Sphere.new(radius: Length) -> Sphere fails OutOfRange { Sphere { size: Radius(radius) } }
+pub fn Sphere.new(radius: Length) -> Sphere fails OutOfRange {
+  claim succeeds == (radius.meters > 0.0 and (tau * radius.meters).is_finite())
+  claim if succeeds { result.radius() == radius }
+
+  Sphere { size: Radius(radius) }
+}
 
 // A sphere of Earth's mean radius. The real Earth is flattened, so its lengths differ from this
 // one's by up to about 0.6%.
@@ -51,6 +57,7 @@ pub fn Sphere.distance(self, from: Position, to: Position) -> Length {
 pub fn Sphere.great_circle(self, from: Position, to: Position) -> GreatCircleLeg
     fails NoSingleAnswer {
   claim if are_opposite(from, to, within: 0.0) { fails :opposite_ends }
+  claim if are_opposite(from, to, within: 1e-12) { fails :opposite_ends }
   claim if not are_opposite(from, to, within: 1e-12) { succeeds }
   claim if succeeds {
     identical(result.from(), from) and identical(result.to(), to)
@@ -63,6 +70,7 @@ pub fn Sphere.great_circle(self, from: Position, to: Position) -> GreatCircleLeg
 // there's more than one.
 pub fn Sphere.rhumb(self, from: Position, to: Position) -> RhumbLeg fails NoSingleAnswer {
   claim if are_opposite(from, to, within: 0.0) { fails :opposite_ends }
+  claim if are_opposite(from, to, within: 1e-12) { fails :opposite_ends }
   claim if not are_opposite(from, to, within: 1e-12) {
     if are_half_a_turn_apart(from, to, within: 1e-12) and not has_pole(from, to) {
       fails :east_or_west

@@ -4,6 +4,7 @@ import math { tau }
 import ./measures { Length, OutOfRange }
 
 pub type Radius { pub readonly length: Length }
+  claim @length.meters > 0.0 and (tau * @length.meters).is_finite()
 
 pub fn Radius.new(length: Length) -> Radius fails OutOfRange {
   // No leg is longer than the circumference, so if that's finite, every answer is.
