@@ -2,7 +2,7 @@
 // geometry, and its angles are in radians.
 
 import sphere { Length, Position, Sphere }
-import vectors { Vec3, vec3 }
+import vectors { Vec2, Vec3, vec2, vec3 }
 
 // What rounding may add to an angle, in the package and in this model together.
 pub const rounding = 4e-15
@@ -41,13 +41,28 @@ pub fn travel(from: Position, bearing: F64, arc: F64) -> Vec3<F64> {
 
 // How far north a latitude is on a Mercator chart whose equator is 360 long.
 fn mercator(place: Position) -> F64 {
-  (45.0 + place.latitude.degrees / 2.0).to_radians().tan().ln().to_degrees()
+  // Measuring from the nearer pole keeps the digits of a place that's close to it.
+  from_pole = 90.0 - place.latitude.degrees.abs()
+  -place.latitude.degrees.sign() * (from_pole / 2.0).to_radians().tan().ln().to_degrees()
+}
+
+// How far east and north one place is from another on that chart.
+fn chart_offset(from: Position, to: Position) -> Vec2<F64> {
+  east = (to.longitude.degrees - from.longitude.degrees + 180.0).floor_mod(360.0) - 180.0
+  vec2(east, mercator(to) - mercator(from))
 }
 
 // The direction of the straight line between two places on a Mercator chart, in degrees.
 pub fn chart_bearing(from: Position, to: Position) -> F64 {
-  east = (to.longitude.degrees - from.longitude.degrees + 180.0).floor_mod(360.0) - 180.0
-  east.atan2(mercator(to) - mercator(from)).to_degrees().floor_mod(360.0)
+  offset = chart_offset(from, to)
+  offset.x.atan2(offset.y).to_degrees().floor_mod(360.0)
+}
+
+// The angle from a place to the track of someone who sets off on a bearing and holds it.
+pub fn off_course(from: Position, bearing: F64, place: Position) -> F64 {
+  heading = vec2(bearing.to_radians().sin(), bearing.to_radians().cos())
+  on_chart = heading.cross(chart_offset(from, place)).abs()
+  on_chart.to_radians() * place.latitude.degrees.to_radians().cos()
 }
 
 // The least value that a search from 0 to 1 finds, by closing in on the best of some even steps.

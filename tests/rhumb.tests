@@ -66,6 +66,19 @@ test "every part of a leg has the leg's heading on a chart" (seed: u32) {
   }
 }
 
+test "holding a leg's bearing passes all of its points, even close to a pole" (seed: u32) {
+  var rng = random.new(seed)
+  for _ in 0..50 {
+    (from, to) = places.leg_ends(edit rng)
+    if from.is_pole() or to.is_pole() { continue }  // A pole isn't on the chart.
+    leg = unit_sphere().rhumb(from, to) catch _ { continue }
+    bearing = leg.bearing() catch :same_place { continue }
+
+    // The chart is up to 73 radians high, and magnifies the bearing's rounding by as much.
+    expect leg.divide(4).all(point => model.off_course(from, bearing.degrees, point) <= 1e-13)
+  }
+}
+
 test "a leg's parts are equal, and it's never shorter than the great circle" (seed: u32) {
   var rng = random.new(seed)
   for _ in 0..50 {
