@@ -42,3 +42,15 @@ test "measures print with their units" {
   expect "{Bearing(-0.0)} {Length.from_meters(2.5)}" == "0° 2.5 m"
   expect "{OutOfRange.latitude(91.0)}" == "a latitude must be from -90 to 90 degrees, not 91"
 }
+
+// A caller's atan2 or division would tell the two zeros apart, though `==` doesn't.
+test "no measure holds a negative zero" {
+  number = each(
+    Latitude(-0.0).degrees,
+    Longitude(each(-0.0, -360.0)).degrees,
+    Bearing(each(-0.0, -360.0)).degrees,
+    Length.from_meters(-0.0).meters,
+  )
+
+  expect number.bits() == 0
+}
