@@ -120,6 +120,21 @@ test "legs meet when their true routes do, however nearly opposite their ends" (
   }
 }
 
+test "legs between extreme places meet when their true routes do" {
+  other = each(
+    leg((0.0, -10.0), (0.0, 100.0)),
+    leg((90.0, 0.0), (-89.999999999, 90.0)),
+    leg((-20.0, 100.0), (20.000000001, -80.000000001)),
+  )
+
+  for from in places.extreme_places() {
+    for to in places.extreme_places() {
+      extreme = unit_sphere().great_circle(from, to) catch :opposite_ends { continue }
+      expect_crossing_of_model(extreme, other)
+    }
+  }
+}
+
 test "a leg that's drawn through a point of another meets it, on both legs" (seed: u32) {
   var rng = random.new(seed)
   for _ in 0..20 {

@@ -52,3 +52,10 @@ pub fn near(edit rng: Rng, place: Position) -> Position {
 
 // Up to a degree either way, with every order of magnitude down to a float's last digit.
 fn nudge(edit rng: Rng) -> F64 { (2.0 * rng.float() - 1.0) * 10.0.powi(-rng.below(16)) }
+
+// Every combination of coordinates at the limits of what a float can hold.
+pub fn extreme_places() -> List<Position> {
+  latitudes = [-90.0, -89.99999999999999, -5e-324, 0.0, 1e-160, 1e-99, 89.99999999999999, 90.0]
+  longitudes = [-179.99999999999997, -5e-324, 0.0, 1e-160, 90.0, 180.0]
+  latitudes.flat_map(latitude => longitudes.map(longitude => Position(latitude, longitude)))
+}
