@@ -1,7 +1,7 @@
 // Laws that tie several of the package's calls together. This file is only here for its proofs, and
 // users can't import it.
 
-import ./sphere { GreatCircleLeg, Leg, Length, Position, RhumbLeg, Sphere }
+import ./sphere { GreatCircleLeg, Latitude, Leg, Length, Position, RhumbLeg, Sphere }
 
 // A method that both kinds of leg share is only proved for the kinds that something calls it on.
 pub fn call_shared_methods(shortest: GreatCircleLeg, steady: RhumbLeg, distance: Length) {
@@ -48,4 +48,27 @@ pub fn rhumb_clearances(
 
   nearest = globe.rhumb(from, to).nearest_point(bystander) catch :equally_near(first) { first }
   (nearest.distance, globe.distance(nearest.position, bystander))
+}
+
+// A rhumb leg stays between its lowest and highest latitudes, and reaches both.
+pub fn rhumb_latitudes(leg: RhumbLeg, fraction: F64) -> (Latitude, Latitude, Latitude) {
+  spec ends = [leg.from().latitude, leg.to().latitude]
+
+  claim if succeeds { result.0.degrees <= result.1.degrees <= result.2.degrees }
+  claim if succeeds { ends.has(result.0) and ends.has(result.2) }
+
+  (leg.lowest_latitude(), leg.point_at(fraction).latitude, leg.highest_latitude())
+}
+
+// A rhumb leg that starts or ends at a pole follows the other end's meridian.
+pub fn rhumb_point(leg: RhumbLeg, fraction: F64) -> Position {
+  claim if succeeds and not result.is_pole() and leg.from().is_pole() {
+    result.longitude == leg.to().longitude
+  }
+
+  claim if succeeds and not result.is_pole() and leg.to().is_pole() {
+    result.longitude == leg.from().longitude
+  }
+
+  leg.point_at(fraction)
 }
