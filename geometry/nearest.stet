@@ -61,7 +61,7 @@ pub fn is_on(leg: any Leg, place: Position) -> Bool {
 pub spec fn passes(leg: any Leg, place: Position) -> Bool {
   place == leg.from()
     or place == leg.to()
-    or any fraction: Fraction { arc_between(leg.point(fraction), place) <= 1e-12 }
+    or any fraction: Fraction { arc_between(leg.point_at(fraction), place) <= 1e-12 }
 }
 
 // The ends, and any dip between them, in the order that the leg passes them.
