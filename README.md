@@ -49,19 +49,30 @@ A number that makes no sense, such as a latitude of 91, a NaN or a fraction over
 | `:east_or_west` | A rhumb leg's ends are 180 degrees of longitude apart |
 | `:same_place` | You ask for the bearing of a leg that goes nowhere |
 | `:equally_near(first)` | Several points of a leg are nearest. It holds the one that the leg passes first |
-| `:overlap` | Two legs share a stretch |
+| `:overlap` | Two legs share a stretch, or are nearly opposite and touch at both ends |
 
 ## Poles, wrapping and rounding
 - A longitude is wrapped to be over -180 and at most 180, and a pole's is always 0. So `Position(10.0, -180.0) == Position(10.0, 180.0)`, though `==` makes no allowance for rounding.
 - A leg of either kind that starts or ends at a pole follows the other end's meridian. Its bearing at the pole is due north or due south.
-- Anything within 1e-12 degrees counts as exact when deciding whether ends are opposite or the same, whether points are equally near, and whether legs touch. On Earth, that's about a ten-thousandth of a millimeter.
+- Anything within 1e-12 degrees counts as exact when deciding whether ends are opposite or the same, whether points are equally near, and whether legs touch. For opposite ends, that applies to each coordinate. On Earth, that's about a ten-thousandth of a millimeter.
 - The real Earth is flattened, so its lengths differ from a sphere's by up to about 0.6%.
 
 ## What's proved
-- Exactly opposite ends are refused, and ends that aren't within the tolerance of opposite get a great-circle leg. They get a rhumb leg too, unless they're on opposite meridians. A leg keeps the ends that it was given.
-- Dividing a leg into one or more parts gives one more point than that, and the first and last are its ends, unchanged.
-- The nearest point, even in a tie, is the one that `point_at` gives for a fraction from 0 to 1. That nothing else is nearer is only tested.
-- The highest latitude is no lower than either end, and the lowest is no higher. What happens between the ends is only tested.
-- Every latitude, longitude, bearing and length is in range, and is never a NaN. For one that the package works out or wraps, this is checked on every call, and would panic if it were false. The other proofs are about calls that don't panic.
+The proofs are about calls that don't panic, and they take the trigonometry as it comes. So a "distance" here is the one that the package works out, and that it's the true one is only tested. Laws that take several calls are in proved.stet.
 
-The trigonometry is only tested, which covers lengths, bearings, where waypoints fall, nearest points, latitudes and crossings. The tests compare it with 60-digit reference values, with textbook vector formulas and with searches along the leg. Their random places lean toward the poles, the 180th meridian, and ends that are nearly the same or nearly opposite.
+- **Legs.** Ends that are within the tolerance of opposite are refused, and all others get a great-circle leg. They get a rhumb leg too, unless they're on opposite meridians and neither is a pole. A leg keeps the ends that it was given, and its length is the sphere's `distance` or `rhumb_distance` between them.
+- **Dividing.** One or more parts give one more point than that. The first and last are the leg's ends, unchanged, and the rest are what `point_at` gives at even fractions.
+- **A point after a distance.** It's refused exactly when that's past the end. A distance of 0 gives the start, a whole length that isn't 0 gives the end, and any other gives `point_at` for its share of the length.
+- **The nearest point,** even in a tie, is the one that `point_at` gives for its `fraction`, and its `distance` is the sphere's distance from its `position` to the bystander. Neither end is nearer by more than the tolerance. That no point between the ends is nearer, and when there's a tie, are only tested.
+- **Crossings.** Legs that have an end in common are never said to miss. If an end is found on both legs, any single answer is an unchanged end, within twice the tolerance of that one. `:overlap` is only reported if two separate ends are on both legs. Finding that an end touches the middle of the other leg, or that two legs cross between their ends, is only tested.
+- **Latitudes.** The highest is no lower than either end, and the lowest is no higher. A rhumb leg reaches both, and never goes beyond them. For a great-circle leg, that's only tested.
+- **Poles.** A rhumb leg that starts or ends at a pole follows the other end's meridian. For a great-circle leg, that's only tested.
+
+## What's checked on every call
+- A crossing is within the tolerance of both legs. It's proved that no point is returned without passing that check. One that fails it gives none.
+- Every latitude, longitude, bearing and length is in range, and is never a NaN. It's proved that an angle, a radius or a length in meters is refused exactly when it makes no sense. A number that the package works out or wraps is checked, and would panic if it were out of range.
+
+## What's only tested
+All of the trigonometry: lengths, bearings, where waypoints fall, that a great-circle leg is the shortest and a rhumb leg holds its heading, and the parts named above. So are the wording of failures, and that no call panics.
+
+The tests compare the package with 60-digit reference values, with textbook vector and chart formulas, and with searches along the leg. Great-circle waypoints, bearings and crossings are also compared with a model that finds each leg's plane to about 50 digits, so that it can judge nearly opposite legs. Random places lean toward the poles, the 180th meridian, and ends that are nearly the same or nearly opposite.
