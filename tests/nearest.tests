@@ -36,6 +36,13 @@ test "a point just inside an end isn't mistaken for the end" {
   expect model.angle(nearest.position, Position(0.0, longitude)) <= rounding
 }
 
+// This leg is 8 cm long on Earth, so its ends are as near as each other to the last digit.
+test "a short leg's end is nearest to a distant bystander who's abreast of it" {
+  end = Position(0.0, 7e-7)
+  leg = unit_sphere().great_circle(Position(0.0, 0.0), end)
+  expect leg.nearest_point(Position(46.0, 7e-7)).position == end
+}
+
 // On the great-circle leg to 80°S 120°E, rounding puts the dip just past the end.
 test "a leg's end is its own nearest point, whichever way rounding goes" {
   for latitude in -80..=80 by 10 {
