@@ -19,6 +19,10 @@ pub fn vector(place: Position) -> Vec3<F64> {
   vec3(latitude.cos() * longitude.cos(), latitude.cos() * longitude.sin(), latitude.sin())
 }
 
+pub fn position(point: Vec3<F64>) -> Position {
+  Position(point.z.atan2(point.x.hypot(point.y)).to_degrees(), point.y.atan2(point.x).to_degrees())
+}
+
 pub fn angle(a: Position, b: Position) -> F64 { angle_between(vector(a), vector(b)) }
 
 pub fn angle_between(a: Vec3<F64>, b: Vec3<F64>) -> F64 { a.cross(b).length().atan2(a.dot(b)) }

@@ -3,6 +3,7 @@ import random { Rng }
 import sphere { Leg, Nearest, Position }
 import ./model { rounding, unit_sphere }
 import ./places
+import ./route { Route }
 
 fn any_nearest(leg: any Leg, bystander: Position) -> Nearest {
   leg.nearest_point(bystander) catch :equally_near(first) { first }
@@ -92,6 +93,50 @@ test "a search along the leg finds nothing nearer" (seed: u32) {
     (from, to) = places.any_pair(edit rng)
     expect_nothing_nearer(edit rng, unit_sphere().great_circle(from, to) catch _ { continue })
     expect_nothing_nearer(edit rng, unit_sphere().rhumb(from, to) catch _ { continue })
+  }
+}
+
+// Distance barely changes around the nearest point, so a search can't say where it is. These tests
+// start from a point of the leg, and step straight out to the side to place the bystander.
+fn expect_nearest_at(leg: any Leg, bystander: Position, foot: Position) {
+  // A leg that's only a few times the tolerance may be a tie.
+  if leg.length().meters <= 5.0 * model.tolerance { return }
+  expect model.angle(leg.nearest_point(bystander).position, foot) <= 2.0 * rounding
+}
+
+fn end_or_middle(edit rng: Rng) -> F64 { (3.0 * rng.float() - 1.0).clamp(0.0, 1.0) }
+
+test "the nearest point is where the bystander is abreast, on a leg of any length" (seed: u32) {
+  var rng = random.new(seed)
+  for _ in 0..20 {
+    (from, to) = places.any_pair(edit rng)
+    (fraction, aside) = (end_or_middle(edit rng), 2.0 * rng.float() - 1.0)
+
+    shortest = unit_sphere().great_circle(from, to) catch :opposite_ends { continue }
+    truth = Route(from, to)
+    abreast = truth.point_at(fraction).scale(aside.cos()) + truth.axis.scale(aside.sin())
+    expect_nearest_at(shortest, model.position(abreast), shortest.point_at(fraction))
+
+    // A rhumb leg curls around a pole, so its bystander has to be nearer to it than that pole is.
+    steady = unit_sphere().rhumb(from, to) catch :east_or_west { continue }
+    bearing = steady.bearing() catch :same_place { continue }
+    from_pole = 90.0 - max(from.latitude.degrees.abs(), to.latitude.degrees.abs())
+    foot = steady.point_at(fraction)
+    beside = model.travel(foot, bearing.degrees + 90.0, aside * from_pole.to_radians() / 2.0)
+    expect_nearest_at(steady, model.position(beside), foot)
+  }
+}
+
+// Here a bystander can be exactly abreast of an end, so the last digit decides which side it's on.
+test "the nearest point of a leg along the equator has the bystander's longitude" (seed: u32) {
+  var rng = random.new(seed)
+  for _ in 0..500 {
+    from = Position(0.0, 0.0)
+    to = Position(0.0, (2.0 * rng.float() - 1.0) * 10.0.powi(2 - rng.below(14)))
+    foot = Position(0.0, end_or_middle(edit rng) * to.longitude.degrees)
+    bystander = Position(120.0 * rng.float() - 60.0, foot.longitude.degrees)
+    expect_nearest_at(unit_sphere().great_circle(from, to), bystander, foot)
+    expect_nearest_at(unit_sphere().rhumb(from, to), bystander, foot)
   }
 }
 
