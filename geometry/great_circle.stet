@@ -2,7 +2,7 @@
 
 import vectors { Vec2, vec2 }
 import ./degrees { atan2, sin_cos, tolerance }
-import ./leg { Fraction, Leg }
+import ./leg { Fraction, Leg, share }
 import ./measures { Bearing, Latitude, Length }
 import ./nearest { is_on, passes }
 import ./position { Position }
@@ -64,7 +64,10 @@ pub GreatCircleLeg is Leg {
   fn dip_between_ends(self, bystander: Position) -> Fraction? {
     if @closing_rate(0.0, bystander) <= 0.0 or @closing_rate(1.0, bystander) >= 0.0 { return none }
     seen = View.of(bystander, observer: @from)
-    Fraction.of(atan2(@departure.dot(seen.level), seen.up) / @arc)
+
+    // The rates put the dip before the end, but rounding can put its arc just past it.
+    abreast = min(atan2(@departure.dot(seen.level), seen.up), @arc)
+    share(abreast, @arc)
   }
 }
 

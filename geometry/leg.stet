@@ -147,6 +147,6 @@ internal fn Leg.point(self, fraction: Fraction) -> Position {
   @point_between_ends(fraction)
 }
 
-fn share(part: F64, whole: F64) -> Fraction {
+internal fn share(part: F64, whole: F64) -> Fraction {
   Fraction.of(part / whole) else panic("a part is no more than its whole")
 }
