@@ -44,6 +44,14 @@ test "a short leg's end is nearest to a distant bystander who's abreast of it" {
   expect leg.nearest_point(Position(46.0, 7e-7)).position == end
 }
 
+// The bystander is 90 degrees of longitude away, at the edge of the half where a dip can be.
+test "a short rhumb leg's end beside a pole is nearest to a bystander who's abreast of it" {
+  end = Position(89.99999999999999, 127.84553094848776)
+  leg = unit_sphere().rhumb(Position(89.99999911021868, 127.84553094848775), end)
+  nearest = leg.nearest_point(Position(27.488080667808337, 37.845530948487784))
+  expect model.angle(nearest.position, end) <= rounding
+}
+
 // On the great-circle leg to 80°S 120°E, rounding puts the dip just past the end.
 test "a leg's end is its own nearest point, whichever way rounding goes" {
   for latitude in -80..=80 by 10 {
