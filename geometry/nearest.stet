@@ -71,6 +71,9 @@ fn candidates_on(leg: any Leg, bystander: Position) -> List<Candidate> {
     identical(each.arc, arc_between(leg.point(each.fraction), bystander))
   }
 
+  // Every leg stops getting nearer somewhere, if only at an end.
+  claim any each in result { each.is_dip }
+
   leaving = leg.closing_rate(0.0, bystander)
   arriving = leg.closing_rate(1.0, bystander)
 
