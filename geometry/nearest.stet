@@ -44,7 +44,7 @@ fn nearest_of(candidates: [Candidate]) -> (Candidate, List<Candidate>) {
   // Preferring dips keeps that end from being chosen, or from counting as a tie.
   dips = candidates.filter(each => each.is_dip and each.arc <= least.arc + tolerance)
 
-  // Rounding could hide a dip that's right at an end, and then that end is the least.
+  // Rounding could hide one of a rhumb leg's dips right at an end, and then that end is the least.
   (dips.first() else least, dips)
 }
 
@@ -79,13 +79,15 @@ fn candidates_on(leg: any Leg, bystander: Position) -> List<Candidate> {
 
   // On a leg that circles the bystander, the signs of those rates are only rounding.
   is_circling = max(leaving.abs(), arriving.abs()) <= tolerance.to_radians()
+  is_start_a_dip = is_circling or not (leaving > 0.0)
+  is_end_a_dip = is_circling or not (arriving < 0.0)
 
-  var candidates: List<Candidate> = [candidate(leg, 0.0, bystander, is_circling or leaving <= 0.0)]
+  var candidates: List<Candidate> = [candidate(leg, 0.0, bystander, is_start_a_dip)]
   if leg.dip_between_ends(bystander) is some(fraction) {
     candidates.push(candidate(leg, fraction, bystander, true))
   }
 
-  candidates.push(candidate(leg, 1.0, bystander, is_circling or arriving >= 0.0))
+  candidates.push(candidate(leg, 1.0, bystander, is_end_a_dip))
   candidates
 }
 

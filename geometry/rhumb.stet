@@ -53,12 +53,16 @@ pub RhumbLeg is Leg {
   }
 
   fn dip_between_ends(self, bystander: Position) -> Fraction? {
-    if @side_of_dip(0.0, bystander) <= 0.0 or @side_of_dip(1.0, bystander) >= 0.0 { return none }
-    var before: Fraction = 0.0, after: Fraction = 1.0
-    for _ in 0..float_precision_bits {
-      middle: Fraction = (before + after) / 2.0
-      if @side_of_dip(middle, bystander) > 0.0 { before = middle } else { after = middle }
+    // A leg that starts by closing in and ends by drawing away is sure to have a dip, even if
+    // rounding puts it just outside the bystander's half of the sphere.
+    if @closing_rate(0.0, bystander) > 0.0 and @closing_rate(1.0, bystander) < 0.0 {
+      return around_sign_change(fraction => @closing_rate(fraction, bystander)).1
     }
+
+    // Otherwise it can only dip if it also has a farthest point, and a meridian can't have both.
+    if has_pole(@from, @to) { return none }
+    if @side_of_dip(0.0, bystander) <= 0.0 or @side_of_dip(1.0, bystander) >= 0.0 { return none }
+    (before, after) = around_sign_change(fraction => @side_of_dip(fraction, bystander))
 
     // If there's no dip, the search ends at the edge of the bystander's half of the sphere.
     is_dip = @closing_rate(before, bystander) > 0.0 and @closing_rate(after, bystander) <= 0.0
@@ -83,13 +87,23 @@ fn RhumbLeg.coordinates(self, fraction: Fraction) -> (F64, F64) {
 // degrees of the bystander's longitude, and rises elsewhere. So a dip can only be in that half of
 // the sphere, and there the rate changes sign at most once.
 fn RhumbLeg.side_of_dip(self, fraction: Fraction, bystander: Position) -> F64 {
-  if has_pole(@from, @to) { return @closing_rate(fraction, bystander) }
-
   // The leg spans under 180 degrees, so it can only enter the half that's nearest to its middle.
   middle = @from.longitude.degrees + @from.longitude_gap(@to) / 2.0
   middle_offset = (middle - bystander.longitude.degrees + 180.0).floor_mod(360.0) - 180.0
   offset = middle_offset + (@coordinates(fraction).1 - middle)
   if offset.abs() <= 90.0 { @closing_rate(fraction, bystander) } else { -offset * @run.x.sign() }
+}
+
+// The fractions just before and after a value stops being over 0. It has to start over 0 and end
+// under it.
+fn around_sign_change(value_at: fn(Fraction) -> F64) -> (Fraction, Fraction) {
+  var before: Fraction = 0.0, after: Fraction = 1.0
+  for _ in 0..float_precision_bits {
+    middle: Fraction = (before + after) / 2.0
+    if value_at(middle) > 0.0 { before = middle } else { after = middle }
+  }
+
+  (before, after)
 }
 
 // The heading that's held for the whole leg.
