@@ -22,6 +22,28 @@ test "lengths, bearings and halfway longitudes" {
   expect leg.point_at(0.5).longitude.degrees.is_near(halfway, 1e-9)
 }
 
+// These were worked out in the same way. On Earth, the legs are 4 micrometers and 39 cm long.
+test "lengths and bearings right beside a pole" {
+  (from, to, radians, bearing) = each(
+    (
+      Position(89.99999999999, 0.0),
+      Position(89.99999999997, 100.0),
+      6.552926947042453e-13,
+      122.1775742510158,
+    ),
+    (
+      Position(-89.999999, 10.0),
+      Position(-89.999997, -80.0),
+      6.090503208882744e-8,
+      304.9688764739954,
+    ),
+  )
+
+  leg = unit_sphere().rhumb(from, to)
+  expect leg.bearing().degrees.is_near(bearing, 1e-12)
+  expect (leg.length().meters / radians).is_near(1.0, rounding)
+}
+
 test "a leg along a parallel stays on it, and goes the short way" {
   leg = unit_sphere().rhumb(Position(60.0, -150.0), Position(60.0, 120.0))
   expect leg.bearing().degrees == 270.0 and leg.length().meters.is_near(pi / 4.0, rounding)
