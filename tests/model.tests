@@ -51,7 +51,7 @@ fn mercator(place: Position) -> F64 {
 }
 
 // How far east and north one place is from another on that chart.
-fn chart_offset(from: Position, to: Position) -> Vec2<F64> {
+pub fn chart_offset(from: Position, to: Position) -> Vec2<F64> {
   east = (to.longitude.degrees - from.longitude.degrees + 180.0).floor_mod(360.0) - 180.0
   vec2(east, mercator(to) - mercator(from))
 }

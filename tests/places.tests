@@ -45,6 +45,16 @@ pub fn leg_ends(edit rng: Rng) -> (Position, Position) {
   (first, near(edit rng, model.opposite(first)))
 }
 
+// Two places around the same pole, from a degree away down to a float's last digit.
+pub fn polar_pair(edit rng: Rng) -> (Position, Position) {
+  (pole, reach) = (if rng.chance(0.5) { 90.0 } else { -90.0 }, 10.0.powi(-rng.below(14)))
+  (around_pole(edit rng, pole, reach), around_pole(edit rng, pole, reach))
+}
+
+fn around_pole(edit rng: Rng, pole: F64, reach: F64) -> Position {
+  Position(pole - pole.sign() * reach * rng.float(), 360.0 * rng.float())
+}
+
 pub fn near(edit rng: Rng, place: Position) -> Position {
   latitude = place.latitude.degrees + nudge(edit rng)
   Position(latitude.clamp(-90.0, 90.0), place.longitude.degrees + nudge(edit rng))

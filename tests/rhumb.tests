@@ -1,6 +1,7 @@
 import math { pi }
 import random
 import sphere { Leg, Position, Sphere }
+import vectors { vec2 }
 import ./model { rounding, unit_sphere }
 import ./places
 
@@ -98,6 +99,28 @@ test "holding a leg's bearing passes all of its points, even close to a pole" (s
 
     // The chart is up to 73 radians high, and magnifies the bearing's rounding by as much.
     expect leg.divide(4).all(point => model.off_course(from, bearing.degrees, point) <= 1e-13)
+  }
+}
+
+// On the ground, any heading nearly hits the end of a tiny leg. The chart magnifies one by a pole.
+test "a leg's bearing and length are those of its line on a chart" (seed: u32) {
+  var rng = random.new(seed)
+  for _ in 0..50 {
+    (from, to) = if rng.chance(0.5) {
+      places.polar_pair(edit rng)
+    } else {
+      places.any_pair(edit rng)
+    }
+
+    if from.is_pole() or to.is_pole() { continue }  // A pole isn't on the chart.
+    leg = unit_sphere().rhumb(from, to) catch _ { continue }
+    bearing = (leg.bearing() catch :same_place { continue }).degrees.to_radians()
+    line = model.chart_offset(from, to).scale(1.0.to_radians())
+    expect (vec2(bearing.sin(), bearing.cos()).scale(line.length()) - line).length() <= 1e-13
+
+    // A leg makes the same share of its way northward on the sphere as it does on the chart.
+    rise = (to.latitude.degrees - from.latitude.degrees).to_radians()
+    expect (rise / leg.length().meters * line.length()).is_near(line.y, 1e-13)
   }
 }
 
