@@ -130,8 +130,13 @@ fn mean_stretch(first: F64, last: F64) -> F64 {
   // A smaller rise could underflow below. It's either 0 or at the equator, so this is exact.
   if rise.abs() < 1e-100 { return 1.0 / cos(first) }
 
+  // Near a pole, the sum of the latitudes would round away most of what their mean's cosine depends
+  // on. Their angles from that pole are exact.
+  side = 1.0.copysign(first + last)
+  mean_cosine = sin(((90.0 - side * first) + (90.0 - side * last)) / 2.0)
+
   // This is asinh(tan(last)) - asinh(tan(first)), which as written would lose its digits on a leg
   // that runs almost due east.
-  sine_rise = 2.0 * cos((first + last) / 2.0) * sin(rise / 2.0)
+  sine_rise = 2.0 * mean_cosine * sin(rise / 2.0)
   (sine_rise / (cos(first) * cos(last))).asinh() / rise.to_radians()
 }
