@@ -4,7 +4,13 @@
 import ./sphere { GreatCircleLeg, Latitude, Leg, Length, Position, RhumbLeg, Sphere }
 
 // A method that both kinds of leg share is only proved for the kinds that something calls it on.
-pub fn call_shared_methods(shortest: GreatCircleLeg, steady: RhumbLeg, distance: Length) {
+pub fn call_shared_methods(
+  shortest: GreatCircleLeg,
+  steady: RhumbLeg,
+  fraction: F64,
+  distance: Length,
+) {
+  _ = (shortest.point_at(fraction), steady.point_at(fraction))
   _ = (shortest.point_after(distance), steady.point_after(distance))
   _ = (shortest.lowest_latitude(), steady.lowest_latitude())
 }
