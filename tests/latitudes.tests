@@ -18,6 +18,11 @@ test "a great-circle leg bows toward the nearer pole" {
   expect southern.1 == -45.0 and southern.0.is_near(-peak, rounding_degrees)
 }
 
+test "the waypoint at the top of a leg's bow isn't above its highest latitude" {
+  leg = unit_sphere().great_circle(Position(40.0, 0.0), Position(40.0, 70.0))
+  expect leg.point_at(0.5).latitude.degrees <= leg.highest_latitude().degrees
+}
+
 test "poles, the equator and ends are reached exactly" {
   (from, to, expected) = each(
     (Position(10.0, 0.0), Position(20.0, 10.0), (10.0, 20.0)),
