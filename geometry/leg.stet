@@ -39,6 +39,11 @@ pub fn Leg.point_at(self, fraction: F64) -> Position fails OutOfRange {
   claim if succeeds and fraction == 0.0 { identical(result, @from()) }
   claim if succeeds and fraction == 1.0 { identical(result, @to()) }
 
+  // No point is beyond the latitudes that the leg is said to reach, even by rounding.
+  claim if succeeds {
+    @lowest_latitude().degrees <= result.latitude.degrees <= @highest_latitude().degrees
+  }
+
   if not (0.0 <= fraction <= 1.0) { fail :fraction(fraction) }
   @point(fraction)
 }

@@ -1,7 +1,9 @@
 import random
 import sphere { Leg, Position }
+import vectors { vec3 }
 import ./model { unit_sphere }
 import ./places
+import ./route { Route }
 
 const rounding_degrees = model.rounding.to_degrees()
 
@@ -56,5 +58,24 @@ test "a search along the leg finds the same highest and lowest latitudes" (seed:
     (from, to) = places.any_pair(edit rng)
     expect_reach_of_search(unit_sphere().great_circle(from, to) catch _ { continue })
     expect_reach_of_search(unit_sphere().rhumb(from, to) catch _ { continue })
+  }
+}
+
+// The search relies on the leg's own points, and this doesn't.
+test "a great-circle leg gets as near to each pole as its true route does" (seed: u32) {
+  var rng = random.new(seed)
+  for _ in 0..10 {
+    (from, to) = places.leg_ends(edit rng)
+    (lowest, highest) =
+      reach(unit_sphere().great_circle(from, to) catch :opposite_ends { continue })
+    truth = Route(from, to)
+    expect highest.is_near(
+      90.0 - truth.angle_to(vec3(0.0, 0.0, 1.0)).to_degrees(),
+      rounding_degrees,
+    )
+    expect lowest.is_near(
+      truth.angle_to(vec3(0.0, 0.0, -1.0)).to_degrees() - 90.0,
+      rounding_degrees,
+    )
   }
 }
