@@ -65,7 +65,7 @@ The proofs are about calls that don't panic, and they take the trigonometry as i
 - **A point after a distance.** It's refused exactly when that's past the end. A distance of 0 gives the start, a whole length that isn't 0 gives the end, and any other gives `point_at` for its share of the length.
 - **The nearest point,** even in a tie, is the one that `point_at` gives for its `fraction`, and its `distance` is the sphere's distance from its `position` to the bystander. Neither end is nearer by more than the tolerance. That no point between the ends is nearer, and when there's a tie, are only tested.
 - **Crossings.** Legs that have an end in common are never said to miss. If an end is found on both legs, any single answer is an unchanged end, within twice the tolerance of that one. `:overlap` is only reported if two separate ends are on both legs. Finding that an end touches the middle of the other leg, or that two legs cross between their ends, is only tested.
-- **Latitudes.** The highest is no lower than either end, and the lowest is no higher. A rhumb leg reaches both, and never goes beyond them. For a great-circle leg, that's only tested.
+- **Latitudes.** No end or waypoint of a leg is above its highest latitude or below its lowest, since each waypoint is held within them. A rhumb leg reaches both. That a great-circle leg reaches them, and that they're those of its true route, are only tested.
 - **Poles.** A rhumb leg that starts or ends at a pole follows the other end's meridian. For a great-circle leg, that's only tested.
 
 ## What's checked on every call

@@ -4,15 +4,8 @@
 import ./sphere { GreatCircleLeg, Latitude, Leg, Length, Position, RhumbLeg, Sphere }
 
 // A method that both kinds of leg share is only proved for the kinds that something calls it on.
-pub fn call_shared_methods(
-  shortest: GreatCircleLeg,
-  steady: RhumbLeg,
-  fraction: F64,
-  distance: Length,
-) {
-  _ = (shortest.point_at(fraction), steady.point_at(fraction))
+pub fn call_shared_methods(shortest: GreatCircleLeg, steady: RhumbLeg, distance: Length) {
   _ = (shortest.point_after(distance), steady.point_after(distance))
-  _ = (shortest.lowest_latitude(), steady.lowest_latitude())
 }
 
 // A leg's length is the sphere's distance between its ends.
@@ -54,6 +47,17 @@ pub fn rhumb_clearances(
 
   nearest = globe.rhumb(from, to).nearest_point(bystander) catch :equally_near(first) { first }
   (nearest.distance, globe.distance(nearest.position, bystander))
+}
+
+// A great-circle leg stays between its lowest and highest latitudes, even by rounding.
+pub fn great_circle_latitudes(
+  leg: GreatCircleLeg,
+  fraction: F64,
+) -> (Latitude, Latitude, Latitude) {
+  claim succeeds == (0.0 <= fraction <= 1.0)
+  claim if succeeds { result.0.degrees <= result.1.degrees <= result.2.degrees }
+
+  (leg.lowest_latitude(), leg.point_at(fraction).latitude, leg.highest_latitude())
 }
 
 // A rhumb leg stays between its lowest and highest latitudes, and reaches both.

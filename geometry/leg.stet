@@ -39,11 +39,6 @@ pub fn Leg.point_at(self, fraction: F64) -> Position fails OutOfRange {
   claim if succeeds and fraction == 0.0 { identical(result, @from()) }
   claim if succeeds and fraction == 1.0 { identical(result, @to()) }
 
-  // No point is beyond the latitudes that the leg is said to reach, even by rounding.
-  claim if succeeds {
-    @lowest_latitude().degrees <= result.latitude.degrees <= @highest_latitude().degrees
-  }
-
   if not (0.0 <= fraction <= 1.0) { fail :fraction(fraction) }
   @point(fraction)
 }
@@ -149,7 +144,11 @@ fn Leg.farthest_latitude(self, is_beyond: fn(Latitude, Latitude) -> Bool) -> Lat
 internal fn Leg.point(self, fraction: Fraction) -> Position {
   if fraction == 1.0 { return @to() }
   if fraction == 0.0 or @from() == @to() { return @from() }
-  @point_between_ends(fraction)
+  point = @point_between_ends(fraction)
+
+  // Rounding mustn't carry the point beyond the latitudes that the leg is said to reach.
+  latitude = point.latitude.degrees.clamp(@lowest_latitude().degrees, @highest_latitude().degrees)
+  Position.computed(latitude, point.longitude.degrees)
 }
 
 internal fn share(part: F64, whole: F64) -> Fraction {
