@@ -79,6 +79,22 @@ test "a leg that circles the bystander is a tie, despite rounding" {
   }
 }
 
+// Within the tolerance, these legs get nearer all the way, or farther all the way.
+test "a leg that all but circles the bystander is a tie too, from its start" {
+  (from, to) = (Position(20.0, 0.0), Position(50.0, 0.0))
+  bystander = Position(0.0, 90.0 + each(-5e-13, 5e-13))
+  expect unit_sphere().great_circle(from, to).nearest_point(bystander) fails :equally_near(first)
+    and first.position == from
+  expect unit_sphere().rhumb(from, to).nearest_point(bystander) fails :equally_near(first)
+    and first.position == from
+}
+
+// The search for a dip stops halfway along this leg, which is as near as its end to the tolerance.
+test "a rhumb leg that's still closing in as it leaves the bystander's half has no dip there" {
+  leg = unit_sphere().rhumb(Position(-1e-11, -1e-11), Position(1e-11, 1e-11))
+  expect leg.nearest_point(Position(46.0, -90.0)).position == leg.to()
+}
+
 test "a leg that goes nowhere has one nearest point" {
   place = each(Position(90.0, 0.0), Position(1.0, 2.0))
   expect unit_sphere().great_circle(place, place).nearest_point(Position(0.0, 0.0)).position
