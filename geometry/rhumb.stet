@@ -59,8 +59,7 @@ pub RhumbLeg is Leg {
       return around_sign_change(fraction => @closing_rate(fraction, bystander)).1
     }
 
-    // Otherwise it can only dip if it also has a farthest point, and a meridian can't have both.
-    if has_pole(@from, @to) { return none }
+    // Any other leg may still dip, before or after a farthest point.
     if @side_of_dip(0.0, bystander) <= 0.0 or @side_of_dip(1.0, bystander) >= 0.0 { return none }
     (before, after) = around_sign_change(fraction => @side_of_dip(fraction, bystander))
 
