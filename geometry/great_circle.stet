@@ -92,8 +92,8 @@ fn GreatCircleLeg.bearing_of(self, heading: Vec2<F64>) -> Bearing fails NoSingle
   Bearing.toward(heading)
 }
 
-// Where two legs cross or touch, or none if they don't meet. It fails with `:overlap` if they share
-// a stretch. The radius plays no part, so the legs may come from different spheres.
+// Where two legs cross or touch, or none if they don't meet. It fails with `:overlap` if they meet
+// at more than one point. The radius plays no part, so the legs may come from different spheres.
 pub fn GreatCircleLeg.crossing(self, other: GreatCircleLeg) -> Position? fails NoSingleAnswer {
   spec ends = [@from, @to, other.from, other.to]
 

@@ -11,7 +11,8 @@ pub type NoSingleAnswer =
   | same_place
   // Several points of the leg are nearest to the bystander. This is the first that it passes.
   | equally_near(Nearest)
-  // Two legs share a stretch, so they meet at more than one point.
+  // Two legs meet at more than one point. They share a stretch, or they're nearly opposite and
+  // touch at both ends.
   | overlap
 
 NoSingleAnswer is Shown {
