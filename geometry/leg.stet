@@ -31,6 +31,9 @@ pub trait Leg {
   // Where the leg stops getting nearer to the bystander and starts to draw away. No leg does so
   // twice.
   internal dip_between_ends(self, bystander: Position) -> Fraction?
+    claim if @closing_rate(0.0, bystander) > 0.0 and @closing_rate(1.0, bystander) < 0.0 {
+      result is not none
+    }
 }
 
 // The point at a fraction of the leg's length, from 0 to 1.
