@@ -1,10 +1,6 @@
 # Notes
 
 ## Open questions
-- Is the "highest latitude" the farthest north, or the farthest from the equator? It's taken as the farthest north, and `lowest_latitude` gives the farthest south, so a caller can have either.
-- What is "the nearest point" when several are equally near? That's taken as having no single answer. The reason carries one of the points, for a caller to whom any will do.
-- How exact is "exactly opposite"? Longitudes such as 100.1 and 280.1 aren't 180 apart once they're floats, so coordinates within 1e-12 degrees of opposite count too.
-- Do nearly opposite legs "overlap" if they touch at both ends, within the tolerance, but are apart in the middle? They have no single crossing, so they're reported as `:overlap` too. Legs from the north pole to 89.999999999998°S, at 0°E and at 20°E, get that answer though their middles are 2,224 km apart on Earth. The alternative is a reason of its own, which callers would have to handle.
 - Should `point_after` forgive a distance that's past the end only by rounding? It doesn't. So it refuses the leg's own length for 1 or 2 legs in 100 if that was converted to kilometers or nautical miles and back, and for about 1 in 6 if it was measured from the other end. The alternative is to give the end for anything within the tolerance of it.
 
 ## Rules that must always hold
@@ -24,3 +20,8 @@
 - A nearly opposite leg follows its ends exactly as the floats give them, so a change in an end's last digit can move its middle a long way.
 - A crossing ignores the radius, so its legs may come from different spheres.
 - Only memory limits how many parts a leg is divided into.
+- The owner has settled these readings of the spec:
+  - The highest latitude is the farthest north, and not the farthest from the equator.
+  - Equally near points have no single answer, and the reason carries the first of them.
+  - Coordinates within 1e-12 degrees of opposite count as opposite.
+  - Nearly opposite legs that touch at both ends are an `:overlap`, however far apart their middles are. They get no reason of their own.
