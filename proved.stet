@@ -1,6 +1,7 @@
 // Laws that tie several of the package's calls together. This file is only here for its proofs, and
 // users can't import it.
 
+import math { tau }
 import ./sphere { GreatCircleLeg, Latitude, Leg, Length, Position, RhumbLeg, Sphere }
 
 // A method that both kinds of leg share is only proved for the kinds that something calls it on.
@@ -19,6 +20,41 @@ pub fn rhumb_lengths(globe: Sphere, from: Position, to: Position) -> (Length, Le
   claim if succeeds { identical(result.0, result.1) }
 
   (globe.rhumb(from, to).length(), globe.rhumb_distance(from, to))
+}
+
+// A leg refuses just the distances that are past its end by over 1e-12 degrees of its own sphere.
+pub fn great_circle_arrival(globe: Sphere, from: Position, to: Position, run: Length) -> Position? {
+  claim if succeeds {
+    (result is none) == overshoots(globe, globe.distance(from, to), run)
+  }
+
+  leg = globe.great_circle(from, to)
+  leg.point_after(run) catch :past_the_end(_) { return none }
+}
+
+pub fn rhumb_arrival(globe: Sphere, from: Position, to: Position, run: Length) -> Position? {
+  claim if succeeds {
+    (result is none) == overshoots(globe, globe.rhumb_distance(from, to), run)
+  }
+
+  leg = globe.rhumb(from, to)
+  leg.point_after(run) catch :past_the_end(_) { return none }
+}
+
+// A length that's kept in kilometers or nautical miles never comes back too long for its leg. The
+// prover only follows rounding on numbers of moderate size.
+pub fn round_trips(globe: Sphere, length: Length) -> (Length, Length) {
+  spec radius = globe.radius().meters
+
+  claim if 1e-50 <= radius <= 1e50 and length.meters <= tau * radius {
+    succeeds and not overshoots(globe, length, result.0) and not overshoots(globe, length, result.1)
+  }
+
+  (Length.from_kilometers(length.kilometers()), Length.from_nautical_miles(length.nautical_miles()))
+}
+
+spec fn overshoots(globe: Sphere, length: Length, run: Length) -> Bool {
+  run.meters - length.meters > globe.radius().meters * 1e-12.to_radians()
 }
 
 // A leg of either kind measures to its nearest point just as the sphere that it came from would.

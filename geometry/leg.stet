@@ -50,11 +50,13 @@ pub fn Leg.point_at(self, fraction: F64) -> Position fails OutOfRange {
 pub fn Leg.point_after(self, distance: Length) -> Position fails OutOfRange {
   spec covered = distance.meters
   spec whole = @length().meters
+  spec allowance = @radius().length.meters * 1e-12.to_radians()
 
-  claim if covered <= whole { succeeds } else { fails :past_the_end(_) }
+  claim if covered - whole <= allowance { succeeds } else { fails :past_the_end(_) }
+  claim if covered <= whole { succeeds }
   claim if covered == 0.0 { succeeds and identical(result, @from()) }
   claim if 0.0 < covered < whole { succeeds and identical(result, @point_at(covered / whole)) }
-  claim if 0.0 < covered and covered == whole { succeeds and identical(result, @to()) }
+  claim if 0.0 < covered and covered >= whole and succeeds { identical(result, @to()) }
 
   length = @length()
   if distance.meters > length.meters { fail :past_the_end(distance.meters) }

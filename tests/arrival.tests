@@ -1,7 +1,9 @@
 // Distances at a leg's end, and just past it.
 
+import random { Rng }
 import sphere { Leg, Length, Position, Sphere }
-import ./model { unit_sphere }
+import ./model { rounding, unit_sphere }
+import ./places
 
 const origin = Position(0.0, 0.0)
 
@@ -58,4 +60,81 @@ test "a leg that's shorter than the allowance still starts at its start" {
 test "a fraction has no allowance" {
   leg = Sphere.earth().great_circle(origin, Position(0.0, 90.0))
   expect leg.point_at(1.0000000000000002) fails :fraction(_)
+}
+
+fn any_sphere(edit rng: Rng) -> Sphere {
+  if rng.chance(0.5) { return Sphere.earth() }
+  Sphere(Length.from_meters((1.0 + rng.float()) * 10.0.powi(rng.below(608) - 300)))
+}
+
+fn any_ends(edit rng: Rng) -> (Position, Position) {
+  if rng.chance(0.2) { places.polar_pair(edit rng) } else { places.leg_ends(edit rng) }
+}
+
+// A length as it comes back from each of the ways that a caller might keep it.
+fn as_kept(length: Length) -> List<Length> {
+  [
+    length,
+    Length.from_kilometers(length.kilometers()),
+    Length.from_nautical_miles(length.nautical_miles()),
+    Length.from_meters(List.filled(7, length.meters / 7.0).sum()),
+  ]
+}
+
+fn expect_arrival(leg: any Leg, measured_back: Length) {
+  for distance in as_kept(leg.length()) + as_kept(measured_back) {
+    expect model.angle(leg.point_after(distance), leg.to()) <= rounding
+  }
+}
+
+fn expect_both_kinds_arrive(globe: Sphere, from: Position, to: Position) {
+  shortest = globe.great_circle(from, to) catch :opposite_ends { return }
+  expect_arrival(shortest, globe.distance(to, from))
+  steady = globe.rhumb(from, to) catch :east_or_west { return }
+  expect_arrival(steady, globe.rhumb_distance(to, from))
+}
+
+test "any leg's length reaches its end, however it was measured and kept" (seed: u32) {
+  var rng = random.new(seed)
+  for _ in 0..50 {
+    (from, to) = any_ends(edit rng)
+    expect_both_kinds_arrive(any_sphere(edit rng), from, to)
+  }
+}
+
+test "the length of a leg between extreme places reaches its end" {
+  for from in places.extreme_places() {
+    for to in places.extreme_places() { expect_both_kinds_arrive(Sphere.earth(), from, to) }
+  }
+}
+
+test "any leg allows an overshoot within the tolerance, and no more" (seed: u32) {
+  var rng = random.new(seed)
+  for _ in 0..50 {
+    (from, to) = any_ends(edit rng)
+    globe = any_sphere(edit rng)
+
+    // The longest legs round an overshoot by up to 3% of the allowance.
+    allowance = model.tolerance * globe.radius().meters
+    allowed = allowance * (0.05 + 0.9 * rng.float())
+    refused = allowance * 1.05 * 10.0.powi(rng.below(14))
+    expect_allowance(
+      globe.great_circle(from, to) catch :opposite_ends { continue },
+      allowed,
+      refused,
+    )
+    expect_allowance(globe.rhumb(from, to) catch :east_or_west { continue }, allowed, refused)
+  }
+}
+
+test "the allowance holds to the last digit" {
+  still = unit_sphere().great_circle(origin, origin)
+  expect_allowance(still, allowed: model.tolerance, refused: model.tolerance.nextafter(1.0))
+
+  // Adding the tolerance to this leg's length rounds up, to a distance that's past it.
+  quarter = unit_sphere().great_circle(origin, Position(0.0, 90.0))
+  too_far = past_the_end(quarter, model.tolerance)
+  expect too_far.meters - quarter.length().meters > model.tolerance
+  expect quarter.point_after(too_far) fails :past_the_end(_)
+  expect quarter.point_after(Length.from_meters(too_far.meters.nextafter(0.0))) == quarter.to()
 }
