@@ -1,7 +1,7 @@
 # Notes
 
 ## Open questions
-- Should `point_after` forgive a distance that's past the end only by rounding? It doesn't. So it refuses the leg's own length for 1 or 2 legs in 100 if that was converted to kilometers or nautical miles and back, and for about 1 in 6 if it was measured from the other end. The alternative is to give the end for anything within the tolerance of it.
+None.
 
 ## Rules that must always hold
 1. Exactly opposite endpoints are reported as having no unique shortest route, and any other two get one.
@@ -11,10 +11,11 @@
 5. A great-circle leg is the shortest route, and a rhumb leg holds one heading all the way.
 6. No point of a leg is above its highest latitude, and the leg does reach it.
 7. I never get a NaN or an angle that's out of range, even at a pole or across the 180th meridian.
+8. A leg's own length brings me to its end or to within rounding of it, and is never refused, whichever end I measured it from and whichever of the package's units I kept it in.
+9. A distance that's past the end by more than the tolerance is always refused. It's never clamped or carried on around the sphere.
 
 ## Other rules
 - A radius must be over 0, and small enough that its circumference is a finite float.
-- A distance past a leg's end is refused, and isn't clamped or carried on around the sphere.
 - Legs that only touch meet at the end that touches, which is returned unchanged.
 - Only points where the leg stops getting nearer can tie for nearest. The points beside one don't, however little farther they are. But if the rate of getting nearer is within the tolerance of 0 at both ends, the ends tie. That happens if the leg circles the bystander, or is very short and almost does.
 - A nearly opposite leg follows its ends exactly as the floats give them, so a change in an end's last digit can move its middle a long way.

@@ -55,7 +55,7 @@ A number that makes no sense, such as a latitude of 91, a NaN or a fraction over
 - A longitude is wrapped to be over -180 and at most 180, and a pole's is always 0. So `Position(10.0, -180.0) == Position(10.0, 180.0)`, though `==` makes no allowance for rounding.
 - A leg of either kind that starts or ends at a pole follows the other end's meridian. Its bearing at the pole is due north or due south.
 - Anything within 1e-12 degrees counts as exact when deciding whether ends are opposite or the same, whether points are equally near, and whether legs touch. For opposite ends, that applies to each coordinate. On Earth, that's about a ten-thousandth of a millimeter.
-- `point_after` makes no allowance for rounding. A leg's length can grow by a last digit if it's converted to other units and back, or measured from the other end, and is then refused. To get the end, use `to()`.
+- `point_after` gives the leg's end, unchanged, for a distance that's past it by no more than 1e-12 degrees of arc on the leg's own sphere. That's about 0.00000011 m on Earth, however long the leg is. It covers a length that was measured from the other end, kept in other units or added up from a few stages. Anything farther fails with `:past_the_end`. `point_at` has no such allowance, and refuses any fraction over 1.
 - The real Earth is flattened, so its lengths differ from a sphere's by up to about 0.6%.
 
 ## What's proved
@@ -63,7 +63,7 @@ The proofs are about calls that don't panic, and they take the trigonometry as i
 
 - **Legs.** Ends that are within the tolerance of opposite are refused, and all others get a great-circle leg. They get a rhumb leg too, unless they're on opposite meridians and neither is a pole. A leg keeps the ends that it was given, and its length is the sphere's `distance` or `rhumb_distance` between them.
 - **Dividing.** One or more parts give one more point than that. The first and last are the leg's ends, unchanged, and the rest are what `point_at` gives at even fractions.
-- **A point after a distance.** It's refused exactly when that's past the end. A distance of 0 gives the start, a whole length that isn't 0 gives the end, and any other gives `point_at` for its share of the length.
+- **A point after a distance.** It's refused exactly when that's past the end by more than the tolerance, on the leg's own sphere. A distance of 0 gives the start, one that's short of the length gives `point_at` for its share of it, and any other that's allowed gives the end, unchanged. A length of up to a circumference comes back from kilometers or nautical miles no more than the tolerance longer, if the radius is from 1e-50 m to 1e50 m. That a leg's own length is never refused, whichever end it's measured from and however it's kept, is only tested.
 - **The nearest point,** even in a tie, is the one that `point_at` gives for its `fraction`, and its `distance` is the sphere's distance from its `position` to the bystander. Neither end is nearer by more than the tolerance. That no point between the ends is nearer, which of two almost equally near points is the true one, and when there's a tie, are only tested.
 - **Crossings.** Legs that have an end in common are never said to miss. If an end is found on both legs, any single answer is an unchanged end, within twice the tolerance of that one. `:overlap` is only reported if two separate ends are on both legs. Finding that an end touches the middle of the other leg, or that two legs cross between their ends, is only tested.
 - **Latitudes.** No end or waypoint of a leg is above its highest latitude or below its lowest, since each waypoint is held within them. A rhumb leg reaches both. That a great-circle leg reaches them, and that they're those of its true route, are only tested.

@@ -1,6 +1,7 @@
 // What great-circle and rhumb legs have in common. Each kind gives its own curve, and the rules
 // about ends are written once, here.
 
+import ./degrees { tolerance }
 import ./measures { Latitude, Length, OutOfRange }
 import ./nearest { Nearest }
 import ./position { Position }
@@ -46,7 +47,8 @@ pub fn Leg.point_at(self, fraction: F64) -> Position fails OutOfRange {
   @point(fraction)
 }
 
-// The point that's reached after covering a distance along the leg.
+// The point that's reached after covering a distance along the leg. A distance that's past the end
+// by no more than 1e-12 degrees of arc gives the end, since rounding alone can put it there.
 pub fn Leg.point_after(self, distance: Length) -> Position fails OutOfRange {
   spec covered = distance.meters
   spec whole = @length().meters
@@ -59,10 +61,13 @@ pub fn Leg.point_after(self, distance: Length) -> Position fails OutOfRange {
   claim if 0.0 < covered and covered >= whole and succeeds { identical(result, @to()) }
 
   length = @length()
-  if distance.meters > length.meters { fail :past_the_end(distance.meters) }
   if distance.meters == 0.0 { return @from() }
-  if distance.meters == length.meters { return @to() }
-  @point(share(distance.meters, length.meters))
+  if distance.meters < length.meters { return @point(share(distance.meters, length.meters)) }
+
+  // Adding the tolerance to the length instead could round up, and allow too much.
+  overshoot = distance.meters - length.meters
+  if overshoot > @radius().length_of(tolerance).meters { fail :past_the_end(distance.meters) }
+  @to()
 }
 
 // The points that cut the leg into parts of equal length, including both of its ends.
