@@ -138,3 +138,13 @@ test "the allowance holds to the last digit" {
   expect quarter.point_after(too_far) fails :past_the_end(_)
   expect quarter.point_after(Length.from_meters(too_far.meters.nextafter(0.0))) == quarter.to()
 }
+
+// Floats that are this small have few digits, so a change of units can add far more than the
+// tolerance. The leg can't tell such a distance from any other that's too long.
+test "on a sphere that's too small for other units, an overshoot is still refused" {
+  leg = Sphere(Length.from_meters(1e-320)).great_circle(origin, Position(0.0, 90.0))
+  kept = Length.from_nautical_miles(leg.length().nautical_miles())
+  expect kept.meters > 1.1 * leg.length().meters
+  expect leg.point_after(kept) fails :past_the_end(_)
+  expect leg.point_after(leg.length()) == leg.to()
+}
