@@ -13,6 +13,8 @@ None.
 7. I never get a NaN or an angle that's out of range, even at a pole or across the 180th meridian.
 8. A leg's own length brings me to its end or to within rounding of it, and is never refused, whichever end I measured it from and whichever of the package's units I kept it in.
 9. A distance that's past the end by more than the tolerance is always refused. It's never clamped or carried on around the sphere.
+10. A steering plan never strays from my route by more than my limit, anywhere along it.
+11. A route keeps a leg's promises about dividing, the nearest point, latitudes and reaching its end. Those are rules 2, 3, 6, 8 and 9, with the tolerance past the end taken once for each leg.
 
 ## Other rules
 - A radius must be over 0, and small enough that its circumference is a finite float.
@@ -21,7 +23,13 @@ None.
 - Only points where the leg stops getting nearer can tie for nearest. The points beside one don't, however little farther they are. But if the rate of getting nearer is within the tolerance of 0 at both ends, the ends tie. That happens if the leg circles the bystander, or is very short and almost does.
 - A nearly opposite leg follows its ends exactly as the floats give them, so a change in an end's last digit can move its middle a long way.
 - A crossing ignores the radius, so its legs may come from different spheres.
-- Only memory limits how many parts a leg is divided into.
+- Only memory limits how many parts a leg or a route is divided into, and how many legs a route has.
+- A route with a leg that has no single answer fails for that reason, even if it's also too long to hold.
+- A leg goes somewhere if it has a bearing, so its ends are more than the tolerance apart. Waypoints that are joined by legs that don't are one point of the route.
+- If a ship's nearest point is within the tolerance of a waypoint, or the route's rate of getting nearer at that waypoint is within the tolerance of 0, the waypoint is given in its place.
+- Where a great circle passes over a pole, its heading at the pole is the one that it leaves on.
+- A steering plan counts a pole as on a leg if it's within the tolerance, and may turn there.
+- A steering plan has no turn to spare, but another choice of waypoints may have fewer.
 - The owner has settled these readings of the spec:
   - The highest latitude is the farthest north, and not the farthest from the equator.
   - Equally near points have no single answer, and the reason carries the first of them.
