@@ -14,6 +14,8 @@ import ./geometry/position
 import ./geometry/radius { Radius }
 import ./geometry/reason
 import ./geometry/rhumb
+import ./geometry/route
+import ./geometry/route_leg
 import ./geometry/view
 
 pub type Latitude = measures.Latitude
@@ -28,6 +30,10 @@ pub type RhumbLeg = rhumb.RhumbLeg
 pub type Fraction = leg.Fraction
 pub type Nearest = nearest.Nearest
 pub type NoSingleAnswer = reason.NoSingleAnswer
+pub type Route = route.Route
+pub type Stage = route_leg.Stage
+pub type RouteLeg = route_leg.RouteLeg
+pub type NoSingleLeg = reason.NoSingleLeg
 
 const earth_mean_radius_meters = 6_371_008.8
 
@@ -89,6 +95,13 @@ pub fn Sphere.rhumb(self, from: Position, to: Position) -> RhumbLeg fails NoSing
 // The length of the shortest route that holds one heading, even where there's more than one.
 pub fn Sphere.rhumb_distance(self, from: Position, to: Position) -> Length {
   @size.length_of(rhumb.arc_between(from, to))
+}
+
+// The route that leaves `start`, with a leg for each stage. It fails with NoSingleLeg if a leg has
+// no single answer, and is out of range if it has no stages or is too long to hold.
+pub fn Sphere.route(self, start: Position, stages: [Stage]) -> Route
+    fails OutOfRange | NoSingleLeg {
+  route.through(start, stages, @size)
 }
 
 // The latitudes mirror each other, and away from the poles the longitudes are half a turn apart.

@@ -42,6 +42,7 @@ pub GreatCircleLeg is Leg {
   fn to(self) -> Position { @to }
   fn length(self) -> Length { @radius.length_of(@arc) }
   fn radius(self) -> Radius { @radius }
+  fn arc(self) -> F64 { @arc }
   fn point_between_ends(self, fraction: Fraction) -> Position { @around_circle(fraction * @arc) }
 
   fn turning_latitude(self) -> Latitude? {

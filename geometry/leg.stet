@@ -18,6 +18,9 @@ pub trait Leg {
   length(self) -> Length
   internal radius(self) -> Radius
 
+  // The leg's length in degrees.
+  internal arc(self) -> F64
+
   // The point at a fraction of the length that's strictly between 0 and 1.
   internal point_between_ends(self, fraction: Fraction) -> Position
 

@@ -14,6 +14,7 @@ pub type OutOfRange =
   | fraction(F64)
   | past_the_end(F64)
   | parts(Int)
+  | waypoints(Int)
 
 OutOfRange is Shown {
   fn text(self) -> LogLine {
@@ -26,6 +27,7 @@ OutOfRange is Shown {
       :fraction(fraction) => "a fraction of a leg must be from 0 to 1, not {fraction}"
       :past_the_end(meters) => "the leg is shorter than {meters} m"
       :parts(parts) => "a leg must be divided into at least 1 part, not {parts}"
+      :waypoints(count) => "a route must have at least 2 waypoints, not {count}"
     }
   }
 }

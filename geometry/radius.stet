@@ -13,7 +13,10 @@ pub fn Radius.new(length: Length) -> Radius fails OutOfRange {
 }
 
 pub fn Radius.length_of(self, arc: F64) -> Length {
-  Length.from_meters(@length.meters * arc.to_radians()) catch _ {
-    panic("an arc is from 0 to 360 degrees")
-  }
+  @length_of_many_turns(arc) catch _ { panic("an arc is from 0 to 360 degrees") }
+}
+
+// An arc that's more than once around the sphere may be too long to hold.
+pub fn Radius.length_of_many_turns(self, arc: F64) -> Length fails OutOfRange {
+  Length.from_meters(@length.meters * arc.to_radians())
 }

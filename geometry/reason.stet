@@ -26,3 +26,10 @@ NoSingleAnswer is Shown {
     }
   }
 }
+
+// Why there's no route: the first of its legs that has no single answer, counted from 0.
+pub data NoSingleLeg { leg: Int, reason: NoSingleAnswer }
+
+NoSingleLeg is Shown {
+  fn text(self) -> LogLine { "on the leg at index {@leg}, {@reason}" }
+}

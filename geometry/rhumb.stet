@@ -34,8 +34,9 @@ pub fn arc_between(from: Position, to: Position) -> F64 {
 pub RhumbLeg is Leg {
   fn from(self) -> Position { @from }
   fn to(self) -> Position { @to }
-  fn length(self) -> Length { @radius.length_of(@run.x.hypot(@run.y)) }
+  fn length(self) -> Length { @radius.length_of(@arc()) }
   fn radius(self) -> Radius { @radius }
+  fn arc(self) -> F64 { @run.x.hypot(@run.y) }
 
   fn point_between_ends(self, fraction: Fraction) -> Position {
     (latitude, longitude) = @coordinates(fraction)

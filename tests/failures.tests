@@ -38,3 +38,11 @@ test "a question with no single answer says why" {
   expect message_of(() => leg.crossing(leg))
     == "the legs overlap, so they meet at more than one point"
 }
+
+test "a route that can't be built says why, and which leg is at fault" {
+  (globe, origin) = (unit_sphere(), Position(0.0, 0.0))
+  expect message_of(() => globe.route(origin, []))
+    == "a route must have at least 2 waypoints, not 1"
+  expect message_of(() => globe.route(origin, [:rhumb(origin), :rhumb(Position(10.0, 180.0))]))
+    == "on the leg at index 1, the ends are on opposite meridians, so east and west are equally short"
+}

@@ -1,0 +1,86 @@
+// A leg of either kind, so that a route can mix them.
+
+import ./great_circle { GreatCircleLeg }
+import ./leg { Fraction, Leg }
+import ./measures { Latitude, Length }
+import ./position { Position }
+import ./radius { Radius }
+import ./reason { NoSingleAnswer }
+import ./rhumb { RhumbLeg }
+
+// A route's next waypoint, and the kind of leg that leads to it.
+pub type Stage = great_circle(Position) | rhumb(Position)
+
+pub type RouteLeg = great_circle(GreatCircleLeg) | rhumb(RhumbLeg)
+
+internal fn Stage.leg_from(self, from: Position, radius: Radius) -> RouteLeg fails NoSingleAnswer {
+  match self {
+    :great_circle(to) => :great_circle(great_circle.between(from, to, radius))
+    :rhumb(to) => :rhumb(rhumb.between(from, to, radius))
+  }
+}
+
+pub RouteLeg is Leg {
+  fn from(self) -> Position {
+    match self {
+      :great_circle(leg) => leg.from()
+      :rhumb(leg) => leg.from()
+    }
+  }
+
+  fn to(self) -> Position {
+    match self {
+      :great_circle(leg) => leg.to()
+      :rhumb(leg) => leg.to()
+    }
+  }
+
+  fn length(self) -> Length {
+    match self {
+      :great_circle(leg) => leg.length()
+      :rhumb(leg) => leg.length()
+    }
+  }
+
+  fn radius(self) -> Radius {
+    match self {
+      :great_circle(leg) => leg.radius()
+      :rhumb(leg) => leg.radius()
+    }
+  }
+
+  fn arc(self) -> F64 {
+    match self {
+      :great_circle(leg) => leg.arc()
+      :rhumb(leg) => leg.arc()
+    }
+  }
+
+  fn point_between_ends(self, fraction: Fraction) -> Position {
+    match self {
+      :great_circle(leg) => leg.point_between_ends(fraction)
+      :rhumb(leg) => leg.point_between_ends(fraction)
+    }
+  }
+
+  fn turning_latitude(self) -> Latitude? {
+    match self {
+      :great_circle(leg) => leg.turning_latitude()
+      :rhumb(leg) => leg.turning_latitude()
+    }
+  }
+
+  fn closing_rate(self, fraction: Fraction, bystander: Position) -> F64 {
+    match self {
+      :great_circle(leg) => leg.closing_rate(fraction, bystander)
+      :rhumb(leg) => leg.closing_rate(fraction, bystander)
+    }
+  }
+
+  fn dip_between_ends(self, bystander: Position) -> Fraction? {
+    match self {
+      :great_circle(leg) => leg.dip_between_ends(bystander)
+      :rhumb(leg) => leg.dip_between_ends(bystander)
+    }
+  }
+}
