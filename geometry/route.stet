@@ -1,7 +1,8 @@
 // Several legs, end to end.
 
 import math { ExactSum }
-import ./leg { Leg }
+import ./degrees { tolerance }
+import ./leg { Fraction, Leg, share }
 import ./measures { Latitude, Length, OutOfRange }
 import ./position { Position }
 import ./radius { Radius }
@@ -14,8 +15,14 @@ pub type Route {
   legs: List<RouteLeg>,
   waypoints: List<Position>,
   runs: List<Length>,
+  // The runs in degrees, which keep their digits on a sphere of any size.
+  arcs: List<F64>,
 }
-  claim @legs.size >= 1 and @waypoints.size == @legs.size + 1 and @runs.size == @legs.size + 1
+  claim @legs.size >= 1 and @waypoints.size == @legs.size + 1
+  claim @runs.size == @waypoints.size and @arcs.size == @waypoints.size
+
+// A point of a route, as a leg's index and how much of that leg comes before the point.
+data Spot { leg: Size, fraction: Fraction }
 
 pub fn through(start: Position, stages: [Stage], radius: Radius) -> Route
     fails OutOfRange | NoSingleLeg {
@@ -41,7 +48,8 @@ fn joining(start: Position, take legs: List<RouteLeg>, radius: Radius) -> Route 
     arcs.push(total.value())
   }
 
-  Route { radius, legs, waypoints, runs: arcs.map(arc => radius.length_of_many_turns(arc)) }
+  runs = arcs.map(arc => radius.length_of_many_turns(arc))
+  Route { radius, legs, waypoints, runs, arcs }
 }
 
 pub fn Route.legs(self) -> [RouteLeg] { @legs }
@@ -53,6 +61,53 @@ pub fn Route.runs(self) -> [Length] { @runs }
 pub fn Route.from(self) -> Position { @waypoints[0] }
 pub fn Route.to(self) -> Position { @waypoints[@legs.size] }
 pub fn Route.length(self) -> Length { @runs[@legs.size] }
+
+// The point at a fraction of the route's length, from 0 to 1.
+pub fn Route.point_at(self, fraction: F64) -> Position fails OutOfRange {
+  if not (0.0 <= fraction <= 1.0) { fail :fraction(fraction) }
+  @point(fraction)
+}
+
+// The point that's reached after covering a distance along the route. A distance that's past the
+// end by no more than 1e-12 degrees of arc for each leg gives the end.
+pub fn Route.point_after(self, distance: Length) -> Position fails OutOfRange {
+  @position_of(@spot_after(distance))
+}
+
+// The points that cut the route into parts of equal length, including both of its ends.
+pub fn Route.divide(self, parts: Int) -> List<Position> fails OutOfRange {
+  if parts < 1 { fail :parts(parts) }
+  var points: List<Position> = [@from()]
+  for part in 1..parts { points.push(@point(share(F64(part), F64(parts)))) }
+  points.push(@to())
+  points
+}
+
+fn Route.point(self, fraction: Fraction) -> Position {
+  if fraction == 1.0 { return @to() }
+  @position_of(spot_among(@arcs, fraction * @arcs[@legs.size], arc => arc))
+}
+
+fn Route.position_of(self, spot: Spot) -> Position { @legs[spot.leg].point(spot.fraction) }
+
+fn Route.spot_after(self, distance: Length) -> Spot fails OutOfRange {
+  allowance = @radius.length_of(tolerance).meters * F64(@legs.size)
+  if distance.meters - @length().meters > allowance { fail :past_the_end(distance.meters) }
+  spot_among(@runs, distance.meters, run => run.meters)
+}
+
+// Where an amount falls among a route's rising marks, which it has one of for each waypoint. An
+// amount that's equal to a mark gives that waypoint exactly.
+fn spot_among<Mark>(marks: [Mark], amount: F64, amount_of: fn(Mark) -> F64) -> Spot {
+  require marks.size >= 2
+
+  if amount == 0.0 { return Spot { leg: 0, fraction: 0.0 } }
+  ends = marks[1..]
+  if amount >= amount_of(ends[ends.size - 1]) { return Spot { leg: ends.size - 1, fraction: 1.0 } }
+  leg = ends.partition_point(end => amount_of(end) <= amount)
+  (start, end) = (amount_of(marks[leg]), amount_of(ends[leg]))
+  Spot { leg, fraction: share(amount - start, end - start) }
+}
 
 // The farthest north that the route gets.
 pub fn Route.highest_latitude(self) -> Latitude {
