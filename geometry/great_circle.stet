@@ -43,7 +43,21 @@ pub GreatCircleLeg is Leg {
   fn length(self) -> Length { @radius.length_of(@arc) }
   fn radius(self) -> Radius { @radius }
   fn arc(self) -> F64 { @arc }
+  fn goes_somewhere(self) -> Bool { @arc > tolerance }
   fn point_between_ends(self, fraction: Fraction) -> Position { @around_circle(fraction * @arc) }
+
+  fn heading_at(self, fraction: Fraction) -> Bearing fails NoSingleAnswer {
+    // A leg that starts or ends at a pole holds one heading.
+    if fraction == 1.0 or @to.is_pole() { return @final_bearing() }
+    if fraction == 0.0 or @from.is_pole() { return @initial_bearing() }
+    here = @point(fraction)
+    if here.is_pole() { return @bearing_of(away_from_pole(here)) }
+
+    // These are the heading's eastward and northward parts, each times the cosine of the latitude.
+    (sin_from, cos_from) = sin_cos(@from.latitude.degrees)
+    (sine, cosine) = sin_cos(fraction * @arc)
+    @bearing_of(vec2(@departure.x * cos_from, @departure.y * cos_from * cosine - sin_from * sine))
+  }
 
   fn turning_latitude(self) -> Latitude? {
     if @from.is_pole() or @to.is_pole() { return none }
@@ -80,8 +94,10 @@ fn GreatCircleLeg.around_circle(self, arc: F64) -> Position {
 
 // The heading on leaving `from`. Every way out of a pole is due south or due north.
 pub fn GreatCircleLeg.initial_bearing(self) -> Bearing fails NoSingleAnswer {
-  @bearing_of(if @from.is_pole() { vec2(0.0, -@from.latitude.degrees.sign()) } else { @departure })
+  @bearing_of(if @from.is_pole() { away_from_pole(@from) } else { @departure })
 }
+
+fn away_from_pole(pole: Position) -> Vec2<F64> { vec2(0.0, -pole.latitude.degrees.sign()) }
 
 // The heading on reaching `to`. Every way into a pole is due north or due south.
 pub fn GreatCircleLeg.final_bearing(self) -> Bearing fails NoSingleAnswer {
@@ -89,7 +105,7 @@ pub fn GreatCircleLeg.final_bearing(self) -> Bearing fails NoSingleAnswer {
 }
 
 fn GreatCircleLeg.bearing_of(self, heading: Vec2<F64>) -> Bearing fails NoSingleAnswer {
-  if @arc <= tolerance { fail :same_place }
+  if not @goes_somewhere() { fail :same_place }
   Bearing.toward(heading)
 }
 

@@ -2,7 +2,7 @@
 // about ends are written once, here.
 
 import ./degrees { tolerance }
-import ./measures { Latitude, Length, OutOfRange }
+import ./measures { Bearing, Latitude, Length, OutOfRange }
 import ./nearest { Nearest }
 import ./position { Position }
 import ./radius { Radius }
@@ -20,6 +20,11 @@ pub trait Leg {
 
   // The leg's length in degrees.
   internal arc(self) -> F64
+
+  // Whether the ends are more than the tolerance apart, so that the leg has a heading.
+  internal goes_somewhere(self) -> Bool
+
+  internal heading_at(self, fraction: Fraction) -> Bearing fails NoSingleAnswer
 
   // The point at a fraction of the length that's strictly between 0 and 1.
   internal point_between_ends(self, fraction: Fraction) -> Position

@@ -37,6 +37,8 @@ pub RhumbLeg is Leg {
   fn length(self) -> Length { @radius.length_of(@arc()) }
   fn radius(self) -> Radius { @radius }
   fn arc(self) -> F64 { @run.x.hypot(@run.y) }
+  fn goes_somewhere(self) -> Bool { @run.length() > tolerance }
+  fn heading_at(self, _fraction: Fraction) -> Bearing fails NoSingleAnswer { @bearing() }
 
   fn point_between_ends(self, fraction: Fraction) -> Position {
     (latitude, longitude) = @coordinates(fraction)
@@ -108,7 +110,7 @@ fn around_sign_change(value_at: fn(Fraction) -> F64) -> (Fraction, Fraction) {
 
 // The heading that's held for the whole leg.
 pub fn RhumbLeg.bearing(self) -> Bearing fails NoSingleAnswer {
-  if @run.length() <= tolerance { fail :same_place }
+  if not @goes_somewhere() { fail :same_place }
   Bearing.toward(@run)
 }
 

@@ -3,10 +3,10 @@
 import math { ExactSum }
 import ./degrees { tolerance }
 import ./leg { Fraction, Leg, share }
-import ./measures { Latitude, Length, OutOfRange }
+import ./measures { Bearing, Latitude, Length, OutOfRange }
 import ./position { Position }
 import ./radius { Radius }
-import ./reason { NoSingleLeg }
+import ./reason { NoSingleAnswer, NoSingleLeg }
 import ./route_leg { RouteLeg, Stage }
 
 pub type Route {
@@ -17,9 +17,12 @@ pub type Route {
   runs: List<Length>,
   // The runs in degrees, which keep their digits on a sphere of any size.
   arcs: List<F64>,
+  // The index of the leg that each waypoint belongs to.
+  owners: List<Size>,
 }
   claim @legs.size >= 1 and @waypoints.size == @legs.size + 1
   claim @runs.size == @waypoints.size and @arcs.size == @waypoints.size
+  claim @owners.size == @waypoints.size and every owner in @owners { owner < @legs.size }
 
 // A point of a route, as a leg's index and how much of that leg comes before the point.
 data Spot { leg: Size, fraction: Fraction }
@@ -49,7 +52,23 @@ fn joining(start: Position, take legs: List<RouteLeg>, radius: Radius) -> Route 
   }
 
   runs = arcs.map(arc => radius.length_of_many_turns(arc))
-  Route { radius, legs, waypoints, runs, arcs }
+  owners = owners_of_waypoints(legs)
+  Route { radius, legs, waypoints, runs, arcs, owners }
+}
+
+// A waypoint belongs to the next leg that goes somewhere, or else to the last one that does, or
+// else to the first leg.
+fn owners_of_waypoints(legs: [RouteLeg]) -> List<Size> {
+  var owners = List<Size>(), latest: Size = 0
+  for index, leg in legs {
+    if leg.goes_somewhere() {
+      owners.grow_to(index + 1, index)
+      latest = index
+    }
+  }
+
+  owners.grow_to(legs.size + 1, latest)
+  owners
 }
 
 pub fn Route.legs(self) -> [RouteLeg] { @legs }
@@ -72,6 +91,24 @@ pub fn Route.point_at(self, fraction: F64) -> Position fails OutOfRange {
 // end by no more than 1e-12 degrees of arc for each leg gives the end.
 pub fn Route.point_after(self, distance: Length) -> Position fails OutOfRange {
   @position_of(@spot_after(distance))
+}
+
+// The heading after covering a distance along the route. At a waypoint, it's that of the leg that
+// the waypoint belongs to. It fails with `:same_place` if the route goes nowhere.
+pub fn Route.heading_after(self, distance: Length) -> Bearing fails OutOfRange | NoSingleAnswer {
+  spot = @spot_after(distance)
+  owner = @owners[if spot.fraction == 1.0 { spot.leg + 1 } else { spot.leg }]
+
+  // If another leg owns the spot, the spot is at that leg's nearer end.
+  fraction: Fraction = if owner == spot.leg {
+    spot.fraction
+  } else if owner > spot.leg {
+    0.0
+  } else {
+    1.0
+  }
+
+  @legs[owner].heading_at(fraction)
 }
 
 // The points that cut the route into parts of equal length, including both of its ends.

@@ -2,7 +2,7 @@
 
 import ./great_circle { GreatCircleLeg }
 import ./leg { Fraction, Leg }
-import ./measures { Latitude, Length }
+import ./measures { Bearing, Latitude, Length }
 import ./position { Position }
 import ./radius { Radius }
 import ./reason { NoSingleAnswer }
@@ -53,6 +53,20 @@ pub RouteLeg is Leg {
     match self {
       :great_circle(leg) => leg.arc()
       :rhumb(leg) => leg.arc()
+    }
+  }
+
+  fn goes_somewhere(self) -> Bool {
+    match self {
+      :great_circle(leg) => leg.goes_somewhere()
+      :rhumb(leg) => leg.goes_somewhere()
+    }
+  }
+
+  fn heading_at(self, fraction: Fraction) -> Bearing fails NoSingleAnswer {
+    match self {
+      :great_circle(leg) => leg.heading_at(fraction)
+      :rhumb(leg) => leg.heading_at(fraction)
     }
   }
 

@@ -1,0 +1,123 @@
+import random
+import sphere { Bearing, Leg, Length, Position, Route, Sphere }
+import vectors { vec3 }
+import ./model { rounding, unit_sphere }
+import ./passages { any_route, great_circles, km, rhumbs, route_a, route_b, small_sphere }
+import ./places
+import ./route as exact
+
+fn heading(route: Route, run: Length) -> F64 { route.heading_after(run).degrees.round_to(6) }
+
+fn headings_at_waypoints(route: Route) -> List<F64> { route.runs().map(run => heading(route, run)) }
+
+test "the heading turns at each waypoint, and along a great circle" {
+  route = route_b()
+  expect headings_at_waypoints(route) == [90.0, 0.0, 63.434949, 116.565051]
+  expect heading(route, km(150.0 + route.legs()[2].length().kilometers() / 2.0)) == 90.0
+  expect heading(route, km(89.999999)) == 90.0 and heading(route, km(149.999999)) == 0.0
+}
+
+test "a heading is refused for the same distances as a point" {
+  route = route_a()
+  expect heading(route, Length.from_meters(route.length().meters + 2e-9)) == 90.0
+  expect heading(route, Length.from_meters(route.length().meters + 4e-9)) fails :past_the_end(_)
+}
+
+test "a waypoint belongs to the next leg that goes somewhere, or else the last" {
+  // A leg that's within the tolerance goes nowhere, though it has a length.
+  hair = each(0.0, 9e-13)
+  corner: List<(F64, F64)> = [
+    (hair, 0.0),
+    (0.0, 0.0),
+    (0.0, 10.0),
+    (-hair, 10.0),
+    (20.0, 10.0),
+    (20.0, 10.0 - hair),
+  ]
+  route = each(great_circles(small_sphere(), corner), rhumbs(small_sphere(), corner))
+  expect headings_at_waypoints(route) == [90.0, 90.0, 0.0, 0.0, 0.0, 0.0]
+  expect heading(route, km(hair / 2.0)) == 90.0
+}
+
+test "waypoints that repeat at the end have the last great circle's final bearing" {
+  route = great_circles(small_sphere(), [(60.0, 90.0), (60.0, 150.0), (60.0, 150.0)])
+  expect headings_at_waypoints(route) == [63.434949, 116.565051, 116.565051]
+}
+
+test "a route that goes nowhere has no heading" {
+  still: List<(F64, F64)> = each([(5.0, 5.0), (5.0, 5.0)], [(0.0, 0.0), (9e-13, 0.0), (0.0, 0.0)])
+  route = each(great_circles(Sphere.earth(), still), rhumbs(Sphere.earth(), still))
+  expect route.heading_after(each(km(0.0), route.length())) fails :same_place
+  expect route.heading_after(km(1.0)) fails :past_the_end(_)
+}
+
+test "every way into a pole or out of it is due north or due south" {
+  (pole, inward, outward) = each((90.0, 0.0, 180.0), (-90.0, 180.0, 0.0))
+  turn: List<(F64, F64)> = [(0.0, 30.0), (pole, 0.0), (0.0, 100.0), (pole, 0.0)]
+  route = each(great_circles(small_sphere(), turn), rhumbs(small_sphere(), turn))
+  expect headings_at_waypoints(route) == [inward, outward, inward, inward]
+  expect [45.0, 135.0].map(run => heading(route, km(run))) == [inward, outward]
+  expect heading(route, Length.from_meters(route.runs()[1].meters.nextafter(0.0))) == inward
+}
+
+test "a great circle over a pole leaves it on the far side's heading" {
+  (side, inward, outward) = each((1.0, 0.0, 180.0), (-1.0, 180.0, 0.0))
+  for latitude in 1..90 {
+    ends = [(side * F64(latitude), 10.0), (side * F64(latitude), -170.0)]
+    route = great_circles(small_sphere(), ends)
+    half = route.length().kilometers() / 2.0
+    expect heading(route, km(half - 1e-9)) == inward and heading(route, km(half + 1e-9)) == outward
+    middle = Length.from_meters(route.length().meters / 2.0)
+    if route.point_after(middle).is_pole() { expect heading(route, middle) == outward }
+  }
+}
+
+test "the heading along any great circle is the way that it's going" (seed: u32) {
+  var rng = random.new(seed)
+  for _ in 0..20 {
+    (from, to) = places.leg_ends(edit rng)
+    route = unit_sphere().route(from, [:great_circle(to)]) catch _ { continue }
+    run = Length.from_meters(rng.float() * route.length().meters)
+    bearing = route.heading_after(run) catch :same_place { continue }
+
+    // Rounding a point moves north by more, the nearer the point is to a pole.
+    here = model.vector(route.point_after(run))
+    east = vec3(-here.y, here.x, 0.0)
+    angle = bearing.degrees.to_radians()
+    given = east.scale(angle.sin()) + here.cross(east).scale(angle.cos())
+    expect (given - exact.Route(from, to).heading(here).scale(east.length())).length() <= rounding
+  }
+}
+
+test "the heading at any waypoint is that of the first leg from it to have one" (seed: u32) {
+  var rng = random.new(seed)
+  for _ in 0..50 {
+    route = any_route(edit rng)
+    for at, run in route.runs() {
+      expected = bearing_from_waypoint(route, at)
+      expect (route.heading_after(run) catch :same_place { none }) == expected
+    }
+  }
+}
+
+fn bearing_from_waypoint(route: Route, waypoint: Int) -> Bearing? {
+  for leg in route.legs()[waypoint..] {
+    return match leg {
+      :great_circle(shortest) => shortest.initial_bearing()
+      :rhumb(steady) => steady.bearing()
+    } catch :same_place {
+      continue
+    }
+  }
+
+  for leg in reverse route.legs() {
+    return match leg {
+      :great_circle(shortest) => shortest.final_bearing()
+      :rhumb(steady) => steady.bearing()
+    } catch :same_place {
+      continue
+    }
+  }
+
+  none
+}
