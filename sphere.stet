@@ -11,6 +11,7 @@ import ./geometry/leg
 import ./geometry/measures
 import ./geometry/nearest
 import ./geometry/position
+import ./geometry/progress
 import ./geometry/radius { Radius }
 import ./geometry/reason
 import ./geometry/rhumb
@@ -33,6 +34,7 @@ pub type NoSingleAnswer = reason.NoSingleAnswer
 pub type Route = route.Route
 pub type Stage = route_leg.Stage
 pub type RouteLeg = route_leg.RouteLeg
+pub type Progress = progress.Progress
 pub type NoSingleLeg = reason.NoSingleLeg
 
 const earth_mean_radius_meters = 6_371_008.8

@@ -15,7 +15,7 @@ pub data Nearest {
 }
 
 // A point that may be the nearest. It's a dip if no small step along the leg gets any nearer.
-data Candidate { fraction: Fraction, arc: Arc, is_dip: Bool }
+pub data Candidate { fraction: Fraction, arc: Arc, is_dip: Bool }
 
 // Where on the leg the first nearest point is, and whether another is as near.
 pub data Choice { fraction: Fraction, arc: Arc, is_tied: Bool }
@@ -65,7 +65,7 @@ pub spec fn passes(leg: any Leg, place: Position) -> Bool {
 }
 
 // The ends, and any dip between them, in the order that the leg passes them.
-fn candidates_on(leg: any Leg, bystander: Position) -> List<Candidate> {
+pub fn candidates_on(leg: any Leg, bystander: Position) -> List<Candidate> {
   claim result.size >= 2 and result[0].fraction == 0.0 and result[result.size - 1].fraction == 1.0
   claim every each in result {
     identical(each.arc, arc_between(leg.point(each.fraction), bystander))
@@ -91,6 +91,6 @@ fn candidates_on(leg: any Leg, bystander: Position) -> List<Candidate> {
   candidates
 }
 
-fn candidate(leg: any Leg, fraction: Fraction, bystander: Position, is_dip: Bool) -> Candidate {
+pub fn candidate(leg: any Leg, fraction: Fraction, bystander: Position, is_dip: Bool) -> Candidate {
   Candidate { fraction, arc: arc_between(leg.point(fraction), bystander), is_dip }
 }

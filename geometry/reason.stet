@@ -1,6 +1,7 @@
 // Why a fair question has more than one answer.
 
 import ./nearest { Nearest }
+import ./progress { Progress }
 
 pub type NoSingleAnswer =
   // The ends are opposite each other, so no one route between them is the shortest.
@@ -14,6 +15,8 @@ pub type NoSingleAnswer =
   // Two legs meet at more than one point. They share a stretch, or they're nearly opposite and
   // touch at both ends.
   | overlap
+  // Several points of the route are nearest to the ship. This is the first that it passes.
+  | equally_near_on_route(Progress)
 
 NoSingleAnswer is Shown {
   fn text(self) -> LogLine {
@@ -23,6 +26,7 @@ NoSingleAnswer is Shown {
       :same_place => "the ends are the same place, so the leg has no bearing"
       :equally_near(_) => "several points of the leg are equally near"
       :overlap => "the legs overlap, so they meet at more than one point"
+      :equally_near_on_route(_) => "several points of the route are equally near"
     }
   }
 }

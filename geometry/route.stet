@@ -5,9 +5,10 @@ import ./degrees { tolerance }
 import ./leg { Fraction, Leg, share }
 import ./measures { Bearing, Latitude, Length, OutOfRange }
 import ./position { Position }
+import ./progress { Progress }
 import ./radius { Radius }
 import ./reason { NoSingleAnswer, NoSingleLeg }
-import ./route_leg { RouteLeg, Stage }
+import ./route_leg { RouteLeg, Spot, Stage }
 
 pub type Route {
   radius: Radius,
@@ -23,9 +24,6 @@ pub type Route {
   claim @legs.size >= 1 and @waypoints.size == @legs.size + 1
   claim @runs.size == @waypoints.size and @arcs.size == @waypoints.size
   claim @owners.size == @waypoints.size and every owner in @owners { owner < @legs.size }
-
-// A point of a route, as a leg's index and how much of that leg comes before the point.
-data Spot { leg: Size, fraction: Fraction }
 
 pub fn through(start: Position, stages: [Stage], radius: Radius) -> Route
     fails OutOfRange | NoSingleLeg {
@@ -97,7 +95,7 @@ pub fn Route.point_after(self, distance: Length) -> Position fails OutOfRange {
 // the waypoint belongs to. It fails with `:same_place` if the route goes nowhere.
 pub fn Route.heading_after(self, distance: Length) -> Bearing fails OutOfRange | NoSingleAnswer {
   spot = @spot_after(distance)
-  owner = @owners[if spot.fraction == 1.0 { spot.leg + 1 } else { spot.leg }]
+  owner = @owner_of(spot)
 
   // If another leg owns the spot, the spot is at that leg's nearer end.
   fraction: Fraction = if owner == spot.leg {
@@ -120,12 +118,45 @@ pub fn Route.divide(self, parts: Int) -> List<Position> fails OutOfRange {
   points
 }
 
+// How far along the route a ship has got, going by the route's nearest point to it. If several
+// points are equally near, it fails with `:equally_near_on_route` and the first of them.
+pub fn Route.progress(self, ship: Position) -> Progress fails NoSingleAnswer {
+  (stop, is_tied) = progress.choose(@legs, ship)
+  run = @run_of(stop.spot)
+  found = Progress {
+    position: stop.position,
+    leg: @owner_of(stop.spot),
+    run: along_route(run),
+    to_go: along_route(@length().meters - run),
+    distance: @radius.length_of(stop.arc),
+  }
+
+  if is_tied { fail :equally_near_on_route(found) }
+  found
+}
+
+fn along_route(meters: F64) -> Length {
+  Length.from_meters(meters) catch _ { panic("a run is from 0 to the route's length") }
+}
+
 fn Route.point(self, fraction: Fraction) -> Position {
   if fraction == 1.0 { return @to() }
   @position_of(spot_among(@arcs, fraction * @arcs[@legs.size], arc => arc))
 }
 
 fn Route.position_of(self, spot: Spot) -> Position { @legs[spot.leg].point(spot.fraction) }
+
+fn Route.owner_of(self, spot: Spot) -> Size {
+  @owners[if spot.fraction == 1.0 { spot.leg + 1 } else { spot.leg }]
+}
+
+// A spot's run, in meters.
+fn Route.run_of(self, spot: Spot) -> F64 {
+  (start, end) = (@runs[spot.leg].meters, @runs[spot.leg + 1].meters)
+
+  // Rounding mustn't change a waypoint's run, or carry a point past the next waypoint.
+  if spot.fraction == 1.0 { end } else { min(start + spot.fraction * (end - start), end) }
+}
 
 fn Route.spot_after(self, distance: Length) -> Spot fails OutOfRange {
   allowance = @radius.length_of(tolerance).meters * F64(@legs.size)

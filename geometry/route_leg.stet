@@ -13,6 +13,9 @@ pub type Stage = great_circle(Position) | rhumb(Position)
 
 pub type RouteLeg = great_circle(GreatCircleLeg) | rhumb(RhumbLeg)
 
+// A point of a route, as a leg's index and how much of that leg comes before the point.
+pub data Spot { leg: Size, fraction: Fraction }
+
 internal fn Stage.leg_from(self, from: Position, radius: Radius) -> RouteLeg fails NoSingleAnswer {
   match self {
     :great_circle(to) => :great_circle(great_circle.between(from, to, radius))

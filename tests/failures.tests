@@ -46,3 +46,9 @@ test "a route that can't be built says why, and which leg is at fault" {
   expect message_of(() => globe.route(origin, [:rhumb(origin), :rhumb(Position(10.0, 180.0))]))
     == "on the leg at index 1, the ends are on opposite meridians, so east and west are equally short"
 }
+
+test "a route that passes a ship twice says so" {
+  origin = Position(0.0, 0.0)
+  route = unit_sphere().route(origin, [:rhumb(Position(0.0, 10.0)), :rhumb(origin)])
+  expect message_of(() => route.progress(origin)) == "several points of the route are equally near"
+}
