@@ -92,6 +92,15 @@ fn GreatCircleLeg.around_circle(self, arc: F64) -> Position {
   View { level: @departure.scale(sine), up: cosine }.target(observer: @from)
 }
 
+// The two places that are 90 degrees from all of a leg that goes somewhere, to its left and right.
+internal fn GreatCircleLeg.ends_of_axis(self) -> (Position, Position) {
+  left = vec2(-@departure.y, @departure.x)
+  (
+    View { level: left, up: 0.0 }.target(observer: @from),
+    View { level: -left, up: 0.0 }.target(observer: @from),
+  )
+}
+
 // The heading on leaving `from`. Every way out of a pole is due south or due north.
 pub fn GreatCircleLeg.initial_bearing(self) -> Bearing fails NoSingleAnswer {
   @bearing_of(if @from.is_pole() { away_from_pole(@from) } else { @departure })

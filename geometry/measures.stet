@@ -15,6 +15,7 @@ pub type OutOfRange =
   | past_the_end(F64)
   | parts(Int)
   | waypoints(Int)
+  | limit(F64)
 
 OutOfRange is Shown {
   fn text(self) -> LogLine {
@@ -28,6 +29,7 @@ OutOfRange is Shown {
       :past_the_end(meters) => "the leg is shorter than {meters} m"
       :parts(parts) => "a leg must be divided into at least 1 part, not {parts}"
       :waypoints(count) => "a route must have at least 2 waypoints, not {count}"
+      :limit(meters) => "a limit must be at least a ten-millionth of the radius, not {meters} m"
     }
   }
 }

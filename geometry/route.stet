@@ -9,6 +9,7 @@ import ./progress { Progress }
 import ./radius { Radius }
 import ./reason { NoSingleAnswer, NoSingleLeg }
 import ./route_leg { RouteLeg, Spot, Stage }
+import ./steering
 
 pub type Route {
   radius: Radius,
@@ -133,6 +134,24 @@ pub fn Route.progress(self, ship: Position) -> Progress fails NoSingleAnswer {
 
   if is_tied { fail :equally_near_on_route(found) }
   found
+}
+
+// A route of rhumb legs that keeps this one's waypoints and rhumb legs, and is never farther than
+// `limit` from its great-circle legs. It adds no waypoint that it could do without. The limit must
+// be at least a ten-millionth of the radius.
+pub fn Route.steering_plan(self, limit: Length) -> Route fails OutOfRange {
+  leeway = steering.leeway(limit, @radius)
+  var legs = List<RouteLeg>()
+  for leg in @legs {
+    match leg {
+      :great_circle(course) => for steady in steering.legs_along(course, leeway) {
+        legs.push(:rhumb(steady))
+      }
+      :rhumb(_) => legs.push(leg)
+    }
+  }
+
+  joining(@from(), legs, @radius)
 }
 
 fn along_route(meters: F64) -> Length {

@@ -52,3 +52,9 @@ test "a route that passes a ship twice says so" {
   route = unit_sphere().route(origin, [:rhumb(Position(0.0, 10.0)), :rhumb(origin)])
   expect message_of(() => route.progress(origin)) == "several points of the route are equally near"
 }
+
+test "a limit that's too tight is quoted" {
+  route = Sphere.earth().route(Position(0.0, 0.0), [:great_circle(Position(0.0, 10.0))])
+  expect message_of(() => route.steering_plan(Length.from_meters(0.6)))
+    == "a limit must be at least a ten-millionth of the radius, not 0.6 m"
+}
