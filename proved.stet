@@ -50,6 +50,14 @@ pub fn round_trips(globe: Sphere, length: Length) -> (Length, Length) {
     succeeds and not overshoots(globe, length, result.0) and not overshoots(globe, length, result.1)
   }
 
+  prove if 1e-50 <= radius <= 1e50 and length.meters <= tau * radius {
+    length.meters / 1000.0 * 1000.0 - length.meters <= radius * 1e-12.to_radians()
+  }
+
+  prove if 1e-50 <= radius <= 1e50 and length.meters <= tau * radius {
+    length.meters / 1852.0 * 1852.0 - length.meters <= radius * 1e-12.to_radians()
+  }
+
   (Length.from_kilometers(length.kilometers()), Length.from_nautical_miles(length.nautical_miles()))
 }
 

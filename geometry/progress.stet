@@ -27,6 +27,8 @@ pub data Stop { spot: Spot, position: Position, arc: Arc, is_dip: Bool }
 pub fn choose(legs: [RouteLeg], ship: Position) -> (Stop, Bool) {
   require legs.size >= 1
 
+  claim result.0.spot.leg < legs.size
+
   stops = stops_on(legs, ship)
   least = stops.min_by(stop => stop.arc) else panic("a route's ends are always stops")
 
@@ -47,6 +49,8 @@ fn is_dip_as_near(stop: Stop, least: Stop) -> Bool {
 // a dip only if it's one both for the leg that arrives and for the leg that leaves.
 fn stops_on(legs: [RouteLeg], ship: Position) -> List<Stop> {
   require legs.size >= 1
+
+  claim every stop in result { stop.spot.leg < legs.size }
 
   var stops = List<Stop>(), joint = stop_at(legs, 0, candidate(legs[0], 0.0, ship, true))
   for index, leg in legs {

@@ -163,14 +163,22 @@ fn Route.point(self, fraction: Fraction) -> Position {
   @position_of(spot_among(@arcs, fraction * @arcs[@legs.size], arc => arc))
 }
 
-fn Route.position_of(self, spot: Spot) -> Position { @legs[spot.leg].point(spot.fraction) }
+fn Route.position_of(self, spot: Spot) -> Position {
+  require spot.leg < @legs.size
+
+  @legs[spot.leg].point(spot.fraction)
+}
 
 fn Route.owner_of(self, spot: Spot) -> Size {
+  require spot.leg < @legs.size
+
   @owners[if spot.fraction == 1.0 { spot.leg + 1 } else { spot.leg }]
 }
 
 // A spot's run, in meters.
 fn Route.run_of(self, spot: Spot) -> F64 {
+  require spot.leg < @legs.size
+
   (start, end) = (@runs[spot.leg].meters, @runs[spot.leg + 1].meters)
 
   // Rounding mustn't change a waypoint's run, or carry a point past the next waypoint.
@@ -187,6 +195,8 @@ fn Route.spot_after(self, distance: Length) -> Spot fails OutOfRange {
 // amount that's equal to a mark gives that waypoint exactly.
 fn spot_among<Mark>(marks: [Mark], amount: F64, amount_of: fn(Mark) -> F64) -> Spot {
   require marks.size >= 2
+
+  claim result.leg < marks.size - 1
 
   if amount == 0.0 { return Spot { leg: 0, fraction: 0.0 } }
   ends = marks[1..]

@@ -86,7 +86,7 @@ fn Plan.add(edit self, leg: RhumbLeg, end: Mark) {
 
 fn Plan.longest_leg_short_of(self, goal: Mark) -> (RhumbLeg, Mark) {
   start = @reached.fraction
-  var best: (RhumbLeg, Mark)? = none, near = start, far = goal.fraction
+  var best: (RhumbLeg, Mark)? = none, near: Fraction = start, far: Fraction = goal.fraction
   while far - near > search_precision * (near - start) {
     fraction: Fraction = (near + far) / 2.0
     if not (near < fraction < far) { break }
