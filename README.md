@@ -1,5 +1,5 @@
 # sphere
-Distances, bearings, waypoints and crossings for routes on a sphere. A *great-circle leg* is the shortest route between two positions, and a *rhumb leg* holds one compass heading.
+Distances, bearings, waypoints and crossings for routes on a sphere. A *great-circle leg* is the shortest route between two positions, and a *rhumb leg* holds one compass heading. A *route* joins legs of either kind, and its *steering plan* follows it closely with rhumb legs alone.
 
 Add it to a Stet program with `stet add DIR geo/sphere`, where DIR is this folder.
 
@@ -22,6 +22,28 @@ fn main() {
 }
 ```
 
+This plans a passage, and follows it:
+
+```stet
+import geo/sphere { Length, Position, Sphere }
+
+fn main() {
+  // A start, and then each waypoint with the kind of leg that leads to it.
+  passage = Sphere.earth().route(
+    Position(35.4, 139.7),
+    [:rhumb(Position(34.7, 140.0)), :great_circle(Position(37.8, -122.5))],
+  )
+
+  plan = passage.steering_plan(Length.from_nautical_miles(5.0))  // It strays no more than this.
+  for at in 0..plan.legs().size {
+    Console.print("Steer {plan.heading_after(plan.runs()[at])} from {plan.waypoints()[at]}")
+  }
+
+  here = plan.progress(Position(47.5, -170.0)) catch :equally_near_on_route(first) { first }
+  Console.print("{here.distance} off the plan, with {here.to_go} to go")
+}
+```
+
 demo/main.stet is a longer example.
 
 ## Calls
@@ -30,6 +52,7 @@ demo/main.stet is a longer example.
 | A sphere | `Sphere(radius)`, `Sphere.earth()` | A sphere whose radius is a Length, or Earth's mean of 6,371.0088 km |
 | | `great_circle(from, to)`, `rhumb(from, to)` | A GreatCircleLeg or a RhumbLeg, the short way around |
 | | `distance(from, to)`, `rhumb_distance(from, to)` | That leg's Length, even where there's no single leg |
+| | `route(start, stages)` | A Route. Each Stage is `:great_circle(to)` or `:rhumb(to)`, and waypoints may repeat |
 | Any leg | `from()`, `to()`, `length()` | Its ends and its Length |
 | | `point_at(fraction)`, `point_after(length)` | A Position along it |
 | | `divide(parts)` | `parts + 1` evenly spaced Positions, with the ends unchanged |
@@ -38,24 +61,39 @@ demo/main.stet is a longer example.
 | A great-circle leg | `initial_bearing()`, `final_bearing()` | Its Bearing at each end |
 | | `crossing(other)` | The Position where two legs cross or touch, or none if they don't meet |
 | A rhumb leg | `bearing()` | The Bearing that it holds |
+| A route | `legs()` | Its RouteLegs. Each is `:great_circle(leg)` or `:rhumb(leg)`, and has the calls of any leg |
+| | `waypoints()`, `runs()` | Its waypoints, unchanged, and each one's *run*, which is its Length along the route |
+| | `from()`, `to()`, `length()`, `point_at(fraction)`, `point_after(length)`, `divide(parts)`, `highest_latitude()`, `lowest_latitude()` | As for a leg, with the same failures |
+| | `heading_after(length)` | The Bearing at that run. It refuses the distances that `point_after` does |
+| | `progress(ship)` | The nearest `position` on the route, the index of its `leg`, its `run`, the length `to_go`, and its `distance` to the ship |
+| | `steering_plan(limit)` | A Route of rhumb legs that strays from this one by no more than a Length |
 
 A Position has a `latitude` and a `longitude`, and answers `is_pole()` and `is_opposite(other)`. A Latitude, a Longitude and a Bearing each have `degrees`, and bearings run clockwise from true north. A Length comes from `Length.from_meters`, `from_kilometers` or `from_nautical_miles`, and has `meters`, `kilometers()` and `nautical_miles()`.
 
-A number that makes no sense, such as a latitude of 91, a NaN or a fraction over 1, fails with `OutOfRange`. A question that has several answers fails with `NoSingleAnswer`:
+A number that makes no sense, such as a latitude of 91, a NaN or a fraction over 1, fails with `OutOfRange`. So does a route with no stages, a route or a plan that's too long for a float, and a limit under a ten-millionth of the radius, which is about 0.64 m on Earth. A question that has several answers fails with `NoSingleAnswer`:
 
 | Reason | When |
 |-|-|
 | `:opposite_ends` | A leg's ends are exactly opposite |
 | `:east_or_west` | A rhumb leg's ends are 180 degrees of longitude apart |
-| `:same_place` | You ask for the bearing of a leg that goes nowhere |
+| `:same_place` | You ask for the bearing of a leg that goes nowhere, or the heading of such a route |
 | `:equally_near(first)` | Several points of a leg are nearest. It holds the one that the leg passes first |
 | `:overlap` | Two legs share a stretch, or are nearly opposite and touch at both ends |
+| `:equally_near_on_route(first)` | Several points of a route are nearest. It holds the Progress for the one that the route passes first |
+
+If a route's leg has no single answer, `route` fails with `NoSingleLeg`, which has the first such `leg` and its `reason`. Legs are counted from 0.
+
+## Routes and plans
+- A waypoint's run gives that waypoint unchanged, unless another has the same run.
+- A waypoint belongs to the next leg that goes somewhere, or else to the last one that does, or else to the first leg. That leg gives its heading, and is the one that `progress` names.
+- Only points where the route stops getting nearer can tie. A waypoint that joins legs is one point, even if it's repeated straight away. A place that the route leaves and comes back to is two.
+- A plan keeps the route's waypoints and rhumb legs. The waypoints that it adds lie on the great-circle legs, in order. It adds none where one rhumb leg would stay within 99% of the limit, and leaving one out would stray more than that, or leave no single rhumb leg.
 
 ## Poles, wrapping and rounding
 - A longitude is wrapped to be over -180 and at most 180, and a pole's is always 0. So `Position(10.0, -180.0) == Position(10.0, 180.0)`, though `==` makes no allowance for rounding.
 - A leg of either kind that starts or ends at a pole follows the other end's meridian. Its bearing at the pole is due north or due south.
 - Anything within 1e-12 degrees counts as exact when deciding whether ends are opposite or the same, whether points are equally near, and whether legs touch. For opposite ends, that applies to each coordinate. On Earth, that's about a ten-thousandth of a millimeter.
-- `point_after` gives the leg's end, unchanged, for a distance that's past it by no more than 1e-12 degrees of arc on the leg's own sphere. That's about 0.00000011 m on Earth, however long the leg is. It covers a length that was measured from the other end, kept in other units or added up from a few stages. Anything farther fails with `:past_the_end`. `point_at` has no such allowance, and refuses any fraction over 1.
+- `point_after` gives the leg's end, unchanged, for a distance that's past it by no more than 1e-12 degrees of arc on the leg's own sphere. That's about 0.00000011 m on Earth, however long the leg is. It covers a length that was measured from the other end, kept in other units or added up from a few stages. Anything farther fails with `:past_the_end`. `point_at` has no such allowance, and refuses any fraction over 1. A route's allowance is a leg's times its number of legs.
 - The real Earth is flattened, so its lengths differ from a sphere's by up to about 0.6%.
 
 ## What's proved
@@ -74,6 +112,6 @@ The proofs are about calls that don't panic, and they take the trigonometry as i
 - Every latitude, longitude, bearing and length is in range, and is never a NaN. It's proved that an angle, a radius or a length in meters is refused exactly when it makes no sense. A number that the package works out or wraps is checked, and would panic if it were out of range.
 
 ## What's only tested
-All of the trigonometry: lengths, bearings, where waypoints fall, that a great-circle leg is the shortest and a rhumb leg holds its heading, and the parts named above. So are the wording of failures, and that no call panics.
+All of the trigonometry: lengths, bearings, where waypoints fall, that a great-circle leg is the shortest and a rhumb leg holds its heading, and the parts named above. So are the rules for routes and plans, the wording of failures, and that no call panics.
 
 The tests compare the package with 60-digit reference values, with textbook vector and chart formulas, and with searches along the leg. Great-circle waypoints, bearings, latitudes, nearest points and crossings are also compared with a model that finds each leg's plane to about 50 digits, so that it can judge nearly opposite legs. Random places lean toward the poles, the 180th meridian, and ends that are nearly the same or nearly opposite.

@@ -1,6 +1,7 @@
-// Compares the two ways to sail from Yokohama to San Francisco.
+// Compares the two ways to sail from Yokohama to San Francisco, and then plans and follows a
+// passage between them.
 
-import sphere { Bearing, Leg, Length, Position, Sphere }
+import sphere { Bearing, Leg, Length, Position, Route, Sphere }
 
 fn main() {
   earth = Sphere.earth()
@@ -25,6 +26,28 @@ fn main() {
   _ = earth.great_circle(yokohama, Position(-35.4, -40.3)) catch reason {
     Console.print("To the far side of the world: {reason}")
   }
+
+  off_the_cape = Position(34.7, 140.0)
+  passage = earth.route(yokohama, [:rhumb(off_the_cape), :great_circle(san_francisco)])
+  plan = passage.steering_plan(Length.from_nautical_miles(20.0))
+  Console.print("A passage of {miles(passage.length())}, steered in {miles(plan.length())}")
+  for at, leg in plan.legs() {
+    heading = plan.heading_after(plan.runs()[at])
+    Console.print(
+      "  From {rounded(leg.from())}, steer {compass(heading)} for {miles(leg.length())}"
+    )
+  }
+
+  for ship in [Position(40.0, 150.0), Position(47.5, -170.0), san_francisco] { report(plan, ship) }
+}
+
+fn report(plan: Route, ship: Position) {
+  here = plan.progress(ship) catch :equally_near_on_route(first) { first }
+  heading = plan.heading_after(here.run)
+  Console.print(
+    "At {ship}, on leg {here.leg + 1} of {plan.legs().size}, heading {compass(heading)}"
+  )
+  Console.print("  {miles(here.distance)} off, with {miles(here.to_go)} to go")
 }
 
 // Takes either kind of leg.
