@@ -106,12 +106,16 @@ The proofs are about calls that don't panic, and they take the trigonometry as i
 - **Crossings.** Legs that have an end in common are never said to miss. If an end is found on both legs, any single answer is an unchanged end, within twice the tolerance of that one. `:overlap` is only reported if two separate ends are on both legs. Finding that an end touches the middle of the other leg, or that two legs cross between their ends, is only tested.
 - **Latitudes.** No end or waypoint of a leg is above its highest latitude or below its lowest, since each waypoint is held within them. A rhumb leg reaches both. That a great-circle leg reaches them, and that they're those of its true route, are only tested.
 - **Poles.** A rhumb leg that starts or ends at a pole follows the other end's meridian. For a great-circle leg, that's only tested.
+- **Points on a route.** One or more parts give one more point than that, with the route's ends unchanged and the rest from `point_at`. A point or a heading is refused as past the end exactly when its distance is over the route's length by more than the allowance. Where the points fall, what the headings and runs are, that a route's own length is never refused, and all of `progress`, are only tested.
+- **A route's latitudes** are the highest and lowest of its legs'.
+- **Steering plans** have rhumb legs only. A limit is refused exactly when it's 0, or under a ten-millionth of the radius as a float gives that.
 
 ## What's checked on every call
 - A crossing is within the tolerance of both legs. It's proved that no point is returned without passing that check. One that fails it gives none.
+- A plan measures how far each new rhumb leg strays at its farthest, and keeps it only if that's within the limit. It's proved that no leg is chosen for a great circle without passing that check. That the measure is the true one, that the limit is turned into the right angle for it, and that a plan is always found, are only tested.
 - Every latitude, longitude, bearing and length is in range, and is never a NaN. It's proved that an angle, a radius or a length in meters is refused exactly when it makes no sense. A number that the package works out or wraps is checked, and would panic if it were out of range.
 
 ## What's only tested
-All of the trigonometry: lengths, bearings, where waypoints fall, that a great-circle leg is the shortest and a rhumb leg holds its heading, and the parts named above. So are the rules for routes and plans, the wording of failures, and that no call panics.
+All of the trigonometry: lengths, bearings, where waypoints fall, that a great-circle leg is the shortest and a rhumb leg holds its heading, and the parts named above. So are the other rules for routes and plans, the wording of failures, and that no call panics.
 
-The tests compare the package with 60-digit reference values, with textbook vector and chart formulas, and with searches along the leg. Great-circle waypoints, bearings, latitudes, nearest points and crossings are also compared with a model that finds each leg's plane to about 50 digits, so that it can judge nearly opposite legs. Random places lean toward the poles, the 180th meridian, and ends that are nearly the same or nearly opposite.
+The tests compare the package with 60-digit reference values, with textbook vector and chart formulas, and with searches along the leg. Great-circle waypoints, bearings, latitudes, nearest points and crossings are also compared with a model that finds each leg's plane to about 50 digits, so that it can judge nearly opposite legs. Plans are judged by searching each rhumb leg for its farthest point from that model. Random places lean toward the poles, the 180th meridian, and ends that are nearly the same or nearly opposite.

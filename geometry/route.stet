@@ -82,6 +82,10 @@ pub fn Route.length(self) -> Length { @runs[@legs.size] }
 
 // The point at a fraction of the route's length, from 0 to 1.
 pub fn Route.point_at(self, fraction: F64) -> Position fails OutOfRange {
+  claim succeeds == (0.0 <= fraction <= 1.0)
+  claim if succeeds and fraction == 0.0 { identical(result, @from()) }
+  claim if succeeds and fraction == 1.0 { identical(result, @to()) }
+
   if not (0.0 <= fraction <= 1.0) { fail :fraction(fraction) }
   @point(fraction)
 }
@@ -89,12 +93,16 @@ pub fn Route.point_at(self, fraction: F64) -> Position fails OutOfRange {
 // The point that's reached after covering a distance along the route. A distance that's past the
 // end by no more than 1e-12 degrees of arc for each leg gives the end.
 pub fn Route.point_after(self, distance: Length) -> Position fails OutOfRange {
+  claim if @is_overshot_by(distance) { fails :past_the_end(_) } else { succeeds }
+
   @position_of(@spot_after(distance))
 }
 
 // The heading after covering a distance along the route. At a waypoint, it's that of the leg that
 // the waypoint belongs to. It fails with `:same_place` if the route goes nowhere.
 pub fn Route.heading_after(self, distance: Length) -> Bearing fails OutOfRange | NoSingleAnswer {
+  claim (fails OutOfRange.past_the_end(_)) == @is_overshot_by(distance)
+
   spot = @spot_after(distance)
   owner = @owner_of(spot)
 
@@ -110,8 +118,22 @@ pub fn Route.heading_after(self, distance: Length) -> Bearing fails OutOfRange |
   @legs[owner].heading_at(fraction)
 }
 
+spec fn Route.is_overshot_by(self, distance: Length) -> Bool {
+  distance.meters - @length().meters > @radius.length.meters * 1e-12.to_radians() * F64(@legs.size)
+}
+
 // The points that cut the route into parts of equal length, including both of its ends.
 pub fn Route.divide(self, parts: Int) -> List<Position> fails OutOfRange {
+  claim succeeds == (parts >= 1)
+  claim if succeeds { result.size == parts + 1 }
+  claim if succeeds {
+    identical(result[0], @from()) and identical(result[parts], @to())
+  }
+
+  claim if succeeds {
+    every part in 1..parts { identical(result[part], @point_at(F64(part) / F64(parts))) }
+  }
+
   if parts < 1 { fail :parts(parts) }
   var points: List<Position> = [@from()]
   for part in 1..parts { points.push(@point(share(F64(part), F64(parts)))) }
@@ -140,6 +162,11 @@ pub fn Route.progress(self, ship: Position) -> Progress fails NoSingleAnswer {
 // `limit` from its great-circle legs. It adds no waypoint that it could do without. The limit must
 // be at least a ten-millionth of the radius.
 pub fn Route.steering_plan(self, limit: Length) -> Route fails OutOfRange {
+  claim (fails :limit(_)) == (limit.meters == 0.0 or limit.meters < 1e-7 * @radius.length.meters)
+  claim if succeeds {
+    every leg in result.legs { leg is :rhumb(_) }
+  }
+
   leeway = steering.leeway(limit, @radius)
   var legs = List<RouteLeg>()
   for leg in @legs {
@@ -159,6 +186,7 @@ fn along_route(meters: F64) -> Length {
 }
 
 fn Route.point(self, fraction: Fraction) -> Position {
+  if fraction == 0.0 { return @from() }
   if fraction == 1.0 { return @to() }
   @position_of(spot_among(@arcs, fraction * @arcs[@legs.size], arc => arc))
 }
@@ -208,12 +236,18 @@ fn spot_among<Mark>(marks: [Mark], amount: F64, amount_of: fn(Mark) -> F64) -> S
 
 // The farthest north that the route gets.
 pub fn Route.highest_latitude(self) -> Latitude {
+  claim every leg in @legs { leg.highest_latitude().degrees <= result.degrees }
+  claim any leg in @legs { leg.highest_latitude() == result }
+
   peaks = @legs.map(leg => leg.highest_latitude())
   peaks.max_by(peak => peak.degrees) else panic("a route has a leg")
 }
 
 // The farthest south that the route gets.
 pub fn Route.lowest_latitude(self) -> Latitude {
+  claim every leg in @legs { leg.lowest_latitude().degrees >= result.degrees }
+  claim any leg in @legs { leg.lowest_latitude() == result }
+
   troughs = @legs.map(leg => leg.lowest_latitude())
   troughs.min_by(trough => trough.degrees) else panic("a route has a leg")
 }

@@ -36,10 +36,13 @@ data Mark { fraction: Fraction, position: Position }
 
 // The rhumb legs that have been chosen so far for a great-circle leg.
 type Plan { course: GreatCircleLeg, leeway: F64, legs: List<RhumbLeg>, reached: Mark }
+  claim every leg in @legs { stray(@course, leg) <= @leeway }
 
 // Rhumb legs from one end of the course to the other, which stray from it by no more than `leeway`
 // degrees. Each goes about as far as it can, and no two in a row could be one.
 pub fn legs_along(course: GreatCircleLeg, leeway: F64) -> List<RhumbLeg> {
+  claim every leg in result { stray(course, leg) <= leeway }
+
   start = Mark { fraction: 0.0, position: course.from() }
   var plan = Plan { course, leeway, legs: [], reached: start }
   if plan.fitting_leg(course.from(), course.to()) is some(whole) { return [whole] }
@@ -64,6 +67,8 @@ fn poles_on(course: GreatCircleLeg) -> List<Mark> {
 }
 
 fn Plan.extend_to(edit self, goal: Mark) {
+  claim identical(@course, old @course) and identical(@leeway, old @leeway)
+
   loop {
     if @fitting_leg(@reached.position, goal.position) is some(last) { return @add(last, goal) }
     (leg, end) = @longest_leg_short_of(goal)
@@ -74,6 +79,8 @@ fn Plan.extend_to(edit self, goal: Mark) {
 // A longer leg can stray less than a shorter one, as it does across the equator. So the legs that
 // came before may turn out not to be needed.
 fn Plan.add(edit self, leg: RhumbLeg, end: Mark) {
+  proved require stray(@course, leg) <= @leeway
+
   var latest = leg
   while @legs.last() is some(before) and @fitting_leg(before.from(), leg.to()) is some(merged) {
     latest = merged
@@ -85,9 +92,13 @@ fn Plan.add(edit self, leg: RhumbLeg, end: Mark) {
 }
 
 fn Plan.longest_leg_short_of(self, goal: Mark) -> (RhumbLeg, Mark) {
+  claim stray(@course, result.0) <= @leeway
+
   start = @reached.fraction
   var best: (RhumbLeg, Mark)? = none, near: Fraction = start, far: Fraction = goal.fraction
   while far - near > search_precision * (near - start) {
+    invariant if best is some((found, _)) { stray(@course, found) <= @leeway }
+
     fraction: Fraction = (near + far) / 2.0
     if not (near < fraction < far) { break }
     end = Mark { fraction, position: @course.point(fraction) }
