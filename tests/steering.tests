@@ -88,6 +88,11 @@ test "a limit under a ten-millionth of the radius is out of range, whatever the 
   expect route.steering_plan(Length.from_meters(each(0.7, radius / 1e7, radius * 1e-7))) succeeds
 }
 
+test "an ocean's width is steered within 0.7 m" {
+  set_time_limit(120s)
+  expect plan_on_earth((35.4, 139.7), (37.8, -122.5), Length.from_meters(0.7)).legs().size > 1000
+}
+
 test "the smallest sphere refuses a limit of 0, and takes any other" {
   route = great_circles(Sphere(Length.from_meters(5e-324)), [(80.0, 0.0), (80.0, 180.0)])
   expect route.steering_plan(Length.from_meters(0.0)) fails :limit(_)
