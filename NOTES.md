@@ -25,6 +25,7 @@ None.
 - A crossing ignores the radius, so its legs may come from different spheres.
 - Only memory limits how many parts a leg or a route is divided into, and how many legs a route has.
 - A route with a leg that has no single answer fails for that reason, even if it's also too long to hold.
+- A route refuses a fraction, a distance or a number of parts with a leg's own failures, so their messages say "leg".
 - A leg goes somewhere if it has a bearing, so its ends are more than the tolerance apart. Waypoints that are joined by legs that don't are one point of the route.
 - If a ship's nearest point is within the tolerance of a waypoint, or the route's rate of getting nearer at that waypoint is within the tolerance of 0, the waypoint is given in its place.
 - Where a great circle passes over a pole, its heading at the pole is the one that it leaves on.

@@ -106,6 +106,7 @@ The proofs are about calls that don't panic, and they take the trigonometry as i
 - **Crossings.** Legs that have an end in common are never said to miss. If an end is found on both legs, any single answer is an unchanged end, within twice the tolerance of that one. `:overlap` is only reported if two separate ends are on both legs. Finding that an end touches the middle of the other leg, or that two legs cross between their ends, is only tested.
 - **Latitudes.** No end or waypoint of a leg is above its highest latitude or below its lowest, since each waypoint is held within them. A rhumb leg reaches both. That a great-circle leg reaches them, and that they're those of its true route, are only tested.
 - **Poles.** A rhumb leg that starts or ends at a pole follows the other end's meridian. For a great-circle leg, that's only tested.
+- **A route** has one leg for each stage, of the kind that was asked for, and keeps its waypoints unchanged. With no stages, it's refused. When else it's refused is only tested.
 - **Points on a route.** One or more parts give one more point than that, with the route's ends unchanged and the rest from `point_at`. A point or a heading is refused as past the end exactly when its distance is over the route's length by more than the allowance. Where the points fall, what the headings and runs are, that a route's own length is never refused, and all of `progress`, are only tested.
 - **A route's latitudes** are the highest and lowest of its legs'.
 - **Steering plans** have rhumb legs only. A limit is refused exactly when it's 0, or under a ten-millionth of the radius as a float gives that.

@@ -28,8 +28,22 @@ pub type Route {
 
 pub fn through(start: Position, stages: [Stage], radius: Radius) -> Route
     fails OutOfRange | NoSingleLeg {
+  claim if stages.is_empty() { fails OutOfRange.waypoints(_) }
+  claim if succeeds {
+    identical(result.from(), start) and result.legs.size == stages.size
+  }
+
+  claim if succeeds {
+    every at, stage in stages {
+      stage.is_taken_by(result.legs[at])
+        and identical(result.waypoints[at + 1], result.legs[at].to())
+    }
+  }
+
   var legs = List<RouteLeg>(), from = start
   for index, stage in stages {
+    invariant legs.size == index and every at in 0..index { stages[at].is_taken_by(legs[at]) }
+
     leg = stage.leg_from(from, radius) catch reason { fail NoSingleLeg { leg: index, reason } }
     from = leg.to()
     legs.push(leg)
@@ -39,6 +53,14 @@ pub fn through(start: Position, stages: [Stage], radius: Radius) -> Route
 }
 
 fn joining(start: Position, take legs: List<RouteLeg>, radius: Radius) -> Route fails OutOfRange {
+  claim if succeeds {
+    identical(result.from(), start) and identical(result.legs, old legs)
+  }
+
+  claim if succeeds {
+    every at, leg in result.legs { identical(result.waypoints[at + 1], leg.to()) }
+  }
+
   if legs.is_empty() { fail :waypoints(1) }
 
   // A plain sum's rounding grows faster than the allowance past the end does, so a long route could

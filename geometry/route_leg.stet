@@ -16,7 +16,16 @@ pub type RouteLeg = great_circle(GreatCircleLeg) | rhumb(RhumbLeg)
 // A point of a route, as a leg's index and how much of that leg comes before the point.
 pub data Spot { leg: Size, fraction: Fraction }
 
+internal spec fn Stage.is_taken_by(self, leg: RouteLeg) -> Bool {
+  match self {
+    :great_circle(to) => leg is :great_circle(_) and identical(leg.to(), to)
+    :rhumb(to) => leg is :rhumb(_) and identical(leg.to(), to)
+  }
+}
+
 internal fn Stage.leg_from(self, from: Position, radius: Radius) -> RouteLeg fails NoSingleAnswer {
+  claim if succeeds { identical(result.from(), from) and @is_taken_by(result) }
+
   match self {
     :great_circle(to) => :great_circle(great_circle.between(from, to, radius))
     :rhumb(to) => :rhumb(rhumb.between(from, to, radius))

@@ -42,6 +42,7 @@ type Plan { course: GreatCircleLeg, leeway: F64, legs: List<RhumbLeg>, reached: 
 // degrees. Each goes about as far as it can, and no two in a row could be one.
 pub fn legs_along(course: GreatCircleLeg, leeway: F64) -> List<RhumbLeg> {
   claim every leg in result { stray(course, leg) <= leeway }
+  claim result.size >= 1 and identical(result[result.size - 1].to(), course.to())
 
   start = Mark { fraction: 0.0, position: course.from() }
   var plan = Plan { course, leeway, legs: [], reached: start }
@@ -68,6 +69,7 @@ fn poles_on(course: GreatCircleLeg) -> List<Mark> {
 
 fn Plan.extend_to(edit self, goal: Mark) {
   claim identical(@course, old @course) and identical(@leeway, old @leeway)
+  claim @legs.size >= 1 and identical(@legs[@legs.size - 1].to(), goal.position)
 
   loop {
     if @fitting_leg(@reached.position, goal.position) is some(last) { return @add(last, goal) }
