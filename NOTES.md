@@ -1,7 +1,7 @@
 # Notes
 
 ## Open questions
-None.
+- Is a refusal what you want when whole minutes can't keep to the limit? A great circle can pass half a minute from the nearest whole minute, which is about 930 m on Earth, but a limit can be as little as 0.64 m. So some legs have no plan that keeps both rule 10 and rule 12. Those are refused for now, though an ordinary plan takes the same limit. The other way to keep rule 10 is to leave some turns unrounded, which breaks rule 12.
 
 ## Rules that must always hold
 1. Exactly opposite endpoints are reported as having no unique shortest route, and any other two get one.
@@ -15,6 +15,8 @@ None.
 9. A distance that's past the end by more than the tolerance is always refused. It's never clamped or carried on around the sphere.
 10. A steering plan never strays from my route by more than my limit, anywhere along it.
 11. A route keeps a leg's promises about dividing, the nearest point, latitudes and reaching its end. Those are rules 2, 3, 6, 8 and 9, with the tolerance past the end taken once for each leg.
+12. Every turn that a whole-minute plan adds is at whole minutes of latitude and longitude.
+13. My own waypoints come back unchanged.
 
 ## Other rules
 - A radius must be over 0, and small enough that its circumference is a finite float.
@@ -31,6 +33,9 @@ None.
 - Where a great circle passes over a pole, its heading at the pole is the one that it leaves on.
 - A steering plan counts a pole as on a leg if it's within the tolerance, and may turn there.
 - A steering plan has no turn to spare, but another choice of waypoints may have fewer.
+- A whole-minute plan's turns are within a minute of arc of their great-circle leg. Each is abreast of the leg, and not behind its start or past its end, and they come in order along it.
+- A whole-minute plan is only refused for a leg that no such turns can steer within 99.9% of the limit. The rest of the limit is kept for rounding.
+- A whole-minute plan turns at a pole that a leg passes within both a minute and the limit, unless it can do without that turn.
 - The owner has settled these readings of the spec:
   - The highest latitude is the farthest north, and not the farthest from the equator.
   - Equally near points have no single answer, and the reason carries the first of them.
