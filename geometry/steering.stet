@@ -2,7 +2,7 @@
 
 import ./degrees { tolerance }
 import ./great_circle { GreatCircleLeg }
-import ./leg { Fraction, Leg }
+import ./leg { Fraction, Leg, Mark }
 import ./measures { Length, OutOfRange }
 import ./nearest
 import ./position { Position }
@@ -30,9 +30,6 @@ pub fn leeway(limit: Length, radius: Radius) -> F64 fails OutOfRange {
 
   usable_share * (limit.meters / radius.length.meters).to_degrees()
 }
-
-// A waypoint on the course, and how much of the course comes before it.
-data Mark { fraction: Fraction, position: Position }
 
 // The rhumb legs that have been chosen so far for a great-circle leg.
 type Plan { course: GreatCircleLeg, leeway: F64, legs: List<RhumbLeg>, reached: Mark }

@@ -1,0 +1,49 @@
+import random
+import ./measures { Length }
+import ./radius { Radius }
+
+fn course_between(from: Position, to: Position) -> GreatCircleLeg {
+  great_circle.between(from, to, Radius(Length.from_meters(1.0)))
+}
+
+test "a row along a parallel gives its ends, and none that's behind the start or past the end" {
+  course = course_between(Position(0.004, 0.01), Position(0.004, 0.975))
+
+  // The course is farthest north at 29.55 minutes east, which cuts the row in two.
+  expect marks_beside(course, 0.005).map(mark => mark.position)
+    == [1.0, 29.0, 30.0, 58.0].map(east => Position(0.0, east / 60.0))
+  expect marks_beside(course, 0.003).is_empty()
+}
+
+test "marks come in the course's order, and wrap at the 180th meridian" {
+  course = course_between(Position(10.04, -179.96), Position(9.96, 179.96))
+  expect marks_beside(course, 0.001).map(mark => mark.position) == [
+    Position(602.0 / 60.0, -10798.0 / 60.0),
+    Position(601.0 / 60.0, -10799.0 / 60.0),
+    Position(10.0, 180.0),
+    Position(599.0 / 60.0, 10799.0 / 60.0),
+    Position(598.0 / 60.0, 10798.0 / 60.0),
+  ]
+}
+
+test "any short course has the ends of each row that trying every place finds" (seed: u32) {
+  var rng = random.new(seed)
+  (north, east) = (rng.below(10_000) - 5000, rng.below(21_600))
+  from = Position((F64(north) + rng.float()) / 60.0, (F64(east) + rng.float()) / 60.0)
+  to = Position((F64(north) + 20.0 * rng.float()) / 60.0, (F64(east) + 20.0 * rng.float()) / 60.0)
+  (course, reach) = (course_between(from, to), rng.float() / 60.0)
+  marks = marks_beside(course, reach)
+  expect marks.map(mark => mark.fraction).is_sorted()
+
+  for row in north - 2..north + 23 {
+    places = List.filled_by(50, at => place_at(row, east - 15 + at)).filter(place => {
+      nearest = course.nearest_point(place)
+      0.0 < nearest.fraction < 1.0 and nearest.distance.meters <= reach.to_radians()
+    })
+
+    found =
+      marks.map(mark => mark.position).filter(place => place.latitude.degrees == F64(row) / 60.0)
+    expect found.all(place => places.has(place))
+    expect places.is_empty() or (found.has(places[0]) and found.has(places[places.size - 1]))
+  }
+}
