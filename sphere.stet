@@ -36,6 +36,7 @@ pub type Stage = route_leg.Stage
 pub type RouteLeg = route_leg.RouteLeg
 pub type Progress = progress.Progress
 pub type NoSingleLeg = reason.NoSingleLeg
+pub type NoWholeMinutePlan = reason.NoWholeMinutePlan
 
 const earth_mean_radius_meters = 6_371_008.8
 

@@ -101,6 +101,14 @@ internal fn GreatCircleLeg.ends_of_axis(self) -> (Position, Position) {
   )
 }
 
+// The place that's `offset` degrees to the left of a point of a leg that goes somewhere.
+internal fn GreatCircleLeg.beside(self, fraction: Fraction, offset: F64) -> Position {
+  (sine, cosine) = sin_cos(fraction * @arc)
+  (aside, ahead) = sin_cos(offset)
+  level = @departure.scale(ahead * sine) + vec2(-@departure.y, @departure.x).scale(aside)
+  View { level, up: ahead * cosine }.target(observer: @from)
+}
+
 // The heading on leaving `from`. Every way out of a pole is due south or due north.
 pub fn GreatCircleLeg.initial_bearing(self) -> Bearing fails NoSingleAnswer {
   @bearing_of(if @from.is_pole() { away_from_pole(@from) } else { @departure })

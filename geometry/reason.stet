@@ -1,4 +1,4 @@
-// Why a fair question has more than one answer.
+// Why a fair question has more than one answer, or none.
 
 import ./nearest { Nearest }
 import ./progress { Progress }
@@ -36,4 +36,14 @@ pub data NoSingleLeg { leg: Int, reason: NoSingleAnswer }
 
 NoSingleLeg is Shown {
   fn text(self) -> LogLine { "on the leg at index {@leg}, {@reason}" }
+}
+
+// Why there's no plan in whole minutes: the first of the route's legs, counted from 0, that no
+// turns at whole minutes can steer within the limit.
+pub data NoWholeMinutePlan { leg: Int }
+
+NoWholeMinutePlan is Shown {
+  fn text(self) -> LogLine {
+    "on the leg at index {@leg}, the limit is too tight for turns at whole minutes"
+  }
 }

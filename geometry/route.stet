@@ -7,7 +7,7 @@ import ./measures { Bearing, Latitude, Length, OutOfRange }
 import ./position { Position }
 import ./progress { Progress }
 import ./radius { Radius }
-import ./reason { NoSingleAnswer, NoSingleLeg }
+import ./reason { NoSingleAnswer, NoSingleLeg, NoWholeMinutePlan }
 import ./route_leg { RouteLeg, Spot, Stage }
 import ./steering
 
@@ -195,6 +195,27 @@ pub fn Route.steering_plan(self, limit: Length) -> Route fails OutOfRange {
     match leg {
       :great_circle(course) => for steady in steering.legs_along(course, leeway) {
         legs.push(:rhumb(steady))
+      }
+      :rhumb(_) => legs.push(leg)
+    }
+  }
+
+  joining(@from(), legs, @radius)
+}
+
+// A steering plan whose added waypoints are at whole minutes of latitude and longitude, within a
+// minute of their legs. It fails with NoWholeMinutePlan if no such plan keeps to the limit, which
+// can only be so of a limit that's under a minute of arc.
+pub fn Route.steering_plan_in_whole_minutes(self, limit: Length) -> Route
+    fails OutOfRange | NoWholeMinutePlan {
+  leeway = steering.leeway(limit, @radius)
+  var legs = List<RouteLeg>()
+  for index, leg in @legs {
+    match leg {
+      :great_circle(course) => {
+        steered = steering.whole_minute_legs_along(course, leeway)
+          else fail NoWholeMinutePlan { leg: index }
+        for steady in steered { legs.push(:rhumb(steady)) }
       }
       :rhumb(_) => legs.push(leg)
     }

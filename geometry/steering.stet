@@ -4,6 +4,7 @@ import ./degrees { tolerance }
 import ./great_circle { GreatCircleLeg }
 import ./leg { Fraction, Leg, Mark }
 import ./measures { Length, OutOfRange }
+import ./minutes { minutes_per_degree }
 import ./nearest
 import ./position { Position }
 import ./radius { Radius }
@@ -31,9 +32,12 @@ pub fn leeway(limit: Length, radius: Radius) -> F64 fails OutOfRange {
   usable_share * (limit.meters / radius.length.meters).to_degrees()
 }
 
+// Where a plan may turn.
+type Turns = on_course | whole_minutes
+
 // The rhumb legs that have been chosen so far for a great-circle leg.
-type Plan { course: GreatCircleLeg, leeway: F64, legs: List<RhumbLeg>, reached: Mark }
-  claim every leg in @legs { stray(@course, leg) <= @leeway }
+type Plan { course: GreatCircleLeg, leeway: F64, turns: Turns, legs: List<RhumbLeg>, reached: Mark }
+  claim every leg in @legs { stays_near(@course, leg, @leeway, @turns) }
 
 // Rhumb legs from one end of the course to the other, which stray from it by no more than `leeway`
 // degrees. Each goes about as far as it can, and no two in a row could be one.
@@ -42,19 +46,38 @@ pub fn legs_along(course: GreatCircleLeg, leeway: F64) -> List<RhumbLeg> {
   claim result.size >= 1 and identical(result[result.size - 1].to(), course.to())
 
   start = Mark { fraction: 0.0, position: course.from() }
-  var plan = Plan { course, leeway, legs: [], reached: start }
+  var plan = Plan { course, leeway, turns: :on_course, legs: [], reached: start }
   if plan.fitting_leg(course.from(), course.to()) is some(whole) { return [whole] }
 
   // No rhumb leg passes over a pole, but one can end there.
-  for pole in poles_on(course) { plan.extend_to(pole) }
+  for pole in poles_near(course, 0.0) { plan.extend_to(pole) }
   plan.extend_to(Mark { fraction: 1.0, position: course.to() })
   plan.legs
 }
 
-fn poles_on(course: GreatCircleLeg) -> List<Mark> {
+// As `legs_along`, but the legs meet at whole minutes, within a minute of the course. There are
+// none if no such legs stay near enough.
+pub fn whole_minute_legs_along(course: GreatCircleLeg, leeway: F64) -> List<RhumbLeg>? {
+  start = Mark { fraction: 0.0, position: course.from() }
+  var plan = Plan { course, leeway, turns: :whole_minutes, legs: [], reached: start }
+  if plan.fitting_leg(course.from(), course.to()) is some(whole) { return [whole] }
+
+  reach = min(leeway, usable_share / minutes_per_degree)
+  marks = minutes.marks_beside(course, reach)
+  for goal in poles_near(course, reach) + [Mark { fraction: 1.0, position: course.to() }] {
+    between = marks.filter(mark => plan.reached.fraction <= mark.fraction <= goal.fraction)
+    way = try plan.way_through([plan.reached] + between + [goal], reach)
+    for (leg, end) in way { plan.add(leg, end) }
+  }
+
+  plan.legs
+}
+
+// The poles that are on the course, or are abreast of it and within `reach` degrees.
+fn poles_near(course: GreatCircleLeg, reach: F64) -> List<Mark> {
   marks = poles.filter_map(pole => {
     closest = nearest.choose(course, pole)
-    if closest.arc <= tolerance {
+    if closest.arc <= tolerance or (closest.arc <= reach and 0.0 < closest.fraction < 1.0) {
       Mark { fraction: closest.fraction, position: pole }
     } else {
       none
@@ -78,7 +101,7 @@ fn Plan.extend_to(edit self, goal: Mark) {
 // A longer leg can stray less than a shorter one, as it does across the equator. So the legs that
 // came before may turn out not to be needed.
 fn Plan.add(edit self, leg: RhumbLeg, end: Mark) {
-  proved require stray(@course, leg) <= @leeway
+  proved require stays_near(@course, leg, @leeway, @turns)
 
   var latest = leg
   while @legs.last() is some(before) and @fitting_leg(before.from(), leg.to()) is some(merged) {
@@ -91,12 +114,12 @@ fn Plan.add(edit self, leg: RhumbLeg, end: Mark) {
 }
 
 fn Plan.longest_leg_short_of(self, goal: Mark) -> (RhumbLeg, Mark) {
-  claim stray(@course, result.0) <= @leeway
+  claim stays_near(@course, result.0, @leeway, @turns)
 
   start = @reached.fraction
   var best: (RhumbLeg, Mark)? = none, near: Fraction = start, far: Fraction = goal.fraction
   while far - near > search_precision * (near - start) {
-    invariant if best is some((found, _)) { stray(@course, found) <= @leeway }
+    invariant if best is some((found, _)) { stays_near(@course, found, @leeway, @turns) }
 
     fraction: Fraction = (near + far) / 2.0
     if not (near < fraction < far) { break }
@@ -112,10 +135,52 @@ fn Plan.longest_leg_short_of(self, goal: Mark) -> (RhumbLeg, Mark) {
   best else panic("a rhumb leg that's shorter than the leeway can't stray too far")
 }
 
-// The rhumb leg between two points of the course, if there's a single one and it stays near enough.
+// Legs that fit, from the first of some marks to the last, each with the mark that it ends at. Each
+// goes as far as it can.
+fn Plan.way_through(self, marks: [Mark], reach: F64) -> List<(RhumbLeg, Mark)>? {
+  var way = List<(RhumbLeg, Mark)>(), at = 0
+  while at < marks.size - 1 {
+    (leg, next) = try @longest_leg_among(marks, at, reach)
+    way.push((leg, marks[next]))
+    at = next
+  }
+
+  way
+}
+
+// The leg from one mark to the farthest that it can get to, and that mark's index.
+fn Plan.longest_leg_among(self, marks: [Mark], at: Size, reach: F64) -> (RhumbLeg, Size)? {
+  from = marks[at].position
+  in_range = marks[at + 1..].partition_point(mark => not @is_cut_off(from, mark.fraction, reach))
+  for next in reverse at + 1..at + 1 + in_range {
+    if @fitting_leg(from, marks[next].position) is some(leg) { return (leg, next) }
+  }
+
+  none
+}
+
+// Whether even a leg that ends `reach` degrees to one side of a point of the course strays too far
+// to the other side. Rhumb legs from one place don't cross, so a leg to a later mark would too.
+fn Plan.is_cut_off(self, from: Position, fraction: Fraction, reach: F64) -> Bool {
+  (left, right) = @course.ends_of_axis()
+  [(reach, right), (-reach, left)].any(((offset, side)) => {
+    edge = @course.beside(fraction, offset)
+    leg = rhumb.between(from, edge, @course.radius()) catch _ { return false }
+    stray_toward(side, leg) > @leeway
+  })
+}
+
+// The rhumb leg between two waypoints, if there's a single one and it stays near enough.
 fn Plan.fitting_leg(self, from: Position, to: Position) -> RhumbLeg? {
   leg = rhumb.between(from, to, @course.radius()) catch _ { return none }
-  if stray(@course, leg) <= @leeway { leg } else { none }
+  if stays_near(@course, leg, @leeway, @turns) { leg } else { none }
+}
+
+fn stays_near(course: GreatCircleLeg, leg: RhumbLeg, leeway: F64, turns: Turns) -> Bool {
+  match turns {
+    :on_course => stray(course, leg) <= leeway
+    :whole_minutes => stray(course, leg) <= leeway and stray_past_ends(course, leg) <= leeway
+  }
 }
 
 // The farthest that a rhumb leg gets from a course that both of its ends are on, in degrees.
@@ -126,5 +191,26 @@ fn Plan.fitting_leg(self, from: Position, to: Position) -> RhumbLeg? {
 fn stray(course: GreatCircleLeg, leg: RhumbLeg) -> F64 {
   if not course.goes_somewhere() { return leg.arc() }
   (left, right) = course.ends_of_axis()
-  90.0 - min(nearest.choose(leg, left).arc, nearest.choose(leg, right).arc)
+  max(stray_toward(left, leg), stray_toward(right, leg))
+}
+
+fn stray_toward(end_of_axis: Position, leg: RhumbLeg) -> F64 {
+  90.0 - nearest.choose(leg, end_of_axis).arc
+}
+
+// A rhumb leg whose ends are only abreast of the course can be at its farthest behind an end, where
+// `stray` measures too little. This is how far the course is from the points where that could be.
+//
+// Near a pole, the leg can curl behind an end, and then it's farthest where it's nearest to that
+// end's opposite. If the ends are nearly opposite, it can go around the far side of the sphere, and
+// then it's farthest at its middle.
+fn stray_past_ends(course: GreatCircleLeg, leg: RhumbLeg) -> F64 {
+  var farthest = nearest.choose(course, leg.point(0.5)).arc
+  for end in [course.from(), course.to()] {
+    opposite = Position.computed(-end.latitude.degrees, end.longitude.degrees + 180.0)
+    fraction = leg.dip_between_ends(opposite) else continue
+    farthest = max(farthest, nearest.choose(course, leg.point(fraction)).arc)
+  }
+
+  farthest
 }

@@ -58,3 +58,9 @@ test "a limit that's too tight is quoted" {
   expect message_of(() => route.steering_plan(Length.from_meters(0.6)))
     == "a limit must be at least a ten-millionth of the radius, not 0.6 m"
 }
+
+test "a plan that can't be in whole minutes says which leg is at fault" {
+  route = Sphere.earth().route(Position(50.0, 0.0), [:great_circle(Position(50.0, 60.0))])
+  expect message_of(() => route.steering_plan_in_whole_minutes(Length.from_meters(1.0)))
+    == "on the leg at index 0, the limit is too tight for turns at whole minutes"
+}

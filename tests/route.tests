@@ -33,6 +33,13 @@ pub fn Route.angle_to(self, point: Vec3<F64>) -> F64 {
   min(model.angle_between(point, start), model.angle_between(point, end))
 }
 
+// The angle along the route's circle to where a place is abreast, which is under 0 behind the
+// start.
+pub fn Route.run_to(self, place: Position) -> F64 {
+  (middle, point) = (@point_at(0.5), model.vector(place))
+  @arc() / 2.0 + point.dot(@heading(middle)).atan2(point.dot(middle))
+}
+
 // The angle from a point to whichever of two routes is farther from it.
 pub fn Route.angle_to_both(self, other: Route, point: Vec3<F64>) -> F64 {
   max(@angle_to(point), other.angle_to(point))

@@ -6,10 +6,10 @@ import ./passages { any_route, great_circles, route_a, route_b }
 import ./places
 import ./route as exact
 
-fn miles(count: F64) -> Length { Length.from_nautical_miles(count) }
+pub fn miles(count: F64) -> Length { Length.from_nautical_miles(count) }
 
 // The farthest that a search finds a rhumb leg from the shortest route between two places.
-fn stray(course: exact.Route, leg: any Leg) -> F64 {
+pub fn stray(course: exact.Route, leg: any Leg) -> F64 {
   -model.least(fraction => -course.angle_to(model.vector(leg.point_at(fraction))))
 }
 
@@ -31,7 +31,7 @@ fn expect_steered(points: [Position], limit: F64) {
   expect points.size == 2 or is_turn_needed(course, course.from, course.to, limit)
 }
 
-fn is_turn_needed(course: exact.Route, from: Position, to: Position, limit: F64) -> Bool {
+pub fn is_turn_needed(course: exact.Route, from: Position, to: Position, limit: F64) -> Bool {
   stray(course, unit_sphere().rhumb(from, to) catch _ { return true }) > 0.99 * limit
 }
 
@@ -105,7 +105,7 @@ test "a plan that's too long to hold is out of range" {
   expect route.steering_plan(globe.radius()) fails :length(_)
 }
 
-fn any_limit(edit rng: Rng, least: F64) -> Length {
+pub fn any_limit(edit rng: Rng, least: F64) -> Length {
   Length.from_meters(2.0 * (least / 2.0).pow(rng.float()))
 }
 

@@ -1,0 +1,190 @@
+// Steering plans whose turns are at whole minutes.
+
+import math { tau }
+import random
+import sphere { Leg, Length, NoWholeMinutePlan, OutOfRange, Position, Route, Sphere }
+import ./model { rounding, unit_sphere }
+import ./passages { any_route, great_circles, positions }
+import ./places
+import ./route as exact
+import ./steering { any_limit, is_turn_needed, miles, stray }
+
+pub const minute = (1.0 / 60.0).to_radians()
+
+fn is_whole(degrees: F64) -> Bool { degrees == (degrees * 60.0).round() / 60.0 }
+
+// Checks all that the ticket asks of the waypoints that stand for one great-circle leg.
+fn expect_steered(points: [Position], limit: F64) {
+  course = exact.Route(points[0], points[points.size - 1])
+  for at in 1..points.size {
+    expect stray(course, unit_sphere().rhumb(points[at - 1], points[at])) <= limit
+  }
+
+  for at in 1..points.size - 1 {
+    turn = points[at]
+    expect is_whole(turn.latitude.degrees) and is_whole(turn.longitude.degrees)
+    expect course.angle_to(model.vector(turn)) <= minute
+    expect is_turn_needed(course, points[at - 1], points[at + 1], limit)
+
+    // A pole is on a leg if it's within the tolerance.
+    slack = if turn.is_pole() { model.tolerance + rounding } else { rounding }
+    expect course.run_to(points[at - 1]) - slack <= course.run_to(turn) <= course.arc() + slack
+  }
+
+  expect points.size == 2 or is_turn_needed(course, course.from, course.to, limit)
+}
+
+pub fn checked_plan(globe: Sphere, from: Position, to: Position, limit: Length) -> Route {
+  plan = globe.route(from, [:great_circle(to)]).steering_plan_in_whole_minutes(limit)
+  expect plan.from() == from and plan.to() == to and plan.legs().all(leg => leg is :rhumb(_))
+  expect_steered(plan.waypoints(), limit.meters / globe.radius().meters)
+  plan
+}
+
+pub fn plan_on_earth(from: (F64, F64), to: (F64, F64), limit: Length) -> Route {
+  checked_plan(Sphere.earth(), Position(from.0, from.1), Position(to.0, to.1), limit)
+}
+
+test "one turn crosses the Atlantic, and the ordinary plan's turn isn't rounded" {
+  expect plan_on_earth((49.7, -6.5), (40.5, -69.4), miles(100.0)).legs().size == 2
+
+  ordinary =
+    great_circles(Sphere.earth(), [(49.7, -6.5), (40.5, -69.4)]).steering_plan(miles(100.0))
+  [_, turn, _] = ordinary.waypoints() else panic("the ordinary plan has two legs")
+  expect turn.latitude.degrees.round_to(6) == 48.765797
+  expect turn.longitude.degrees.round_to(6) == -45.43894
+}
+
+test "a route's own waypoints aren't rounded" {
+  own = positions([(35.4123, 139.7456), (34.7071, 140.0123), (37.8123, -122.5456)])
+  route = Sphere.earth().route(own[0], [:rhumb(own[1]), :great_circle(own[2])])
+  plan = route.steering_plan_in_whole_minutes(miles(50.0))
+  expect plan.legs().size == 5
+  expect plan.waypoints()[0] == own[0] and plan.waypoints()[1] == own[1] and plan.to() == own[2]
+  expect_steered(plan.waypoints()[1..], miles(50.0).meters / Sphere.earth().radius().meters)
+}
+
+test "a plan's runs, headings and progress are those between its waypoints" {
+  plan = plan_on_earth((-34.5, 18.3), (-32.0, 115.5), miles(100.0))
+  expect plan.legs().size == 3
+
+  by_hand = Sphere.earth().route(plan.from(), plan.waypoints()[1..].map(to => :rhumb(to)))
+  expect by_hand.runs() == plan.runs() and by_hand.length() == plan.length()
+  expect plan.runs().all(run => by_hand.heading_after(run) == plan.heading_after(run))
+  expect by_hand.progress(Position(-44.0, 70.0)) == plan.progress(Position(-44.0, 70.0))
+}
+
+test "a plan over a pole turns at the pole" {
+  limit = each(miles(5.0), miles(1e4), Length.from_meters(0.7))
+  expect plan_on_earth((80.123, 0.0), (80.456, 180.0), limit).waypoints()
+    == positions([(80.123, 0.0), (90.0, 0.0), (80.456, 180.0)])
+}
+
+test "so does a plan that passes within a minute of one" {
+  expect plan_on_earth((-80.0, 0.0), (-80.0, 179.9), miles(5.0)).waypoints()
+    == positions([(-80.0, 0.0), (-90.0, 0.0), (-80.0, 179.9)])
+}
+
+test "a leg that needs no turn gets none, however tight the limit" {
+  limit = each(miles(5.0), Length.from_meters(0.7))
+  expect plan_on_earth((0.0, 0.123), (0.0, 90.456), limit).legs().size == 1
+  expect plan_on_earth((0.123, 0.456), (60.789, 0.456), limit).legs().size == 1
+  expect plan_on_earth((-40.0, -50.0), (40.0, 50.0), miles(200.0)).legs().size == 1
+}
+
+test "the limits that are out of range are an ordinary plan's" {
+  route = great_circles(Sphere.earth(), [(0.0, 0.0), (0.0, 10.0)])
+  limit = Length.from_meters(each(0.0, 0.6))
+  expect route.steering_plan_in_whole_minutes(limit) fails OutOfRange.limit(_)
+}
+
+test "a limit that whole minutes can't keep to is refused, at the first such leg" {
+  route = great_circles(Sphere.earth(), [(0.0, 0.0), (35.4, 0.0), (37.8, 97.8), (35.4, 0.0)])
+  expect route.steering_plan_in_whole_minutes(
+    Length.from_meters(each(0.7, 10.0))
+  ) fails NoWholeMinutePlan { leg: 1 }
+}
+
+test "a minute is the same angle on a sphere of any size" {
+  radius = each(1e-300, 1.0, 1e300)
+  globe = Sphere(Length.from_meters(radius))
+  limit = Length.from_meters(radius / 1024.0)
+  (from, to) = (Position(35.4, 139.7), Position(37.8, -122.5))
+  expect checked_plan(globe, from, to, limit).waypoints()
+    == checked_plan(unit_sphere(), from, to, Length.from_meters(1.0 / 1024.0)).waypoints()
+}
+
+test "a plan that's too long to hold is out of range" {
+  globe = Sphere(Length.from_meters((F64.max_value() / tau).nextafter(0.0)))
+  route = great_circles(globe, List.filled_by(7, at => (60.0, 170.0 * F64(at % 2))))
+  expect route.steering_plan_in_whole_minutes(globe.radius()) fails OutOfRange.length(_)
+}
+
+// Only a limit that's under a minute may be refused.
+fn expect_plan(from: Position, to: Position, limit: Length) {
+  if from.is_opposite(to) { return }
+  _ = checked_plan(unit_sphere(), from, to, limit) catch NoWholeMinutePlan(_) {
+    expect limit.meters < minute
+  }
+}
+
+test "any great circle's plan stays within its limit, and has no turn to spare" (seed: u32) {
+  var rng = random.new(seed)
+  (from, to) = places.leg_ends(edit rng)
+  expect_plan(from, to, any_limit(edit rng, least: minute))
+  expect_plan(from, to, Length.from_meters(minute))
+}
+
+test "so does any plan whose limit is just too tight for one leg" (seed: u32) {
+  var rng = random.new(seed)
+  (from, to) = places.leg_ends(edit rng)
+  whole = stray(exact.Route(from, to), unit_sphere().rhumb(from, to) catch _ { return })
+  expect_plan(from, to, Length.from_meters(1e-7 + whole * (1.001 - 10.0.powi(-rng.below(8)) / 2.0)))
+}
+
+test "so does any plan that's within a few minutes of a pole" (seed: u32) {
+  var rng = random.new(seed)
+  for _ in 0..5 {
+    [from, to] = List.filled_by(2, _ => {
+      Position(90.0 - 0.2 * rng.float().powi(3), 360.0 * rng.float())
+    }) else panic("two ends")
+
+    expect_plan(from, to, Length.from_meters(minute * (0.01 + 2.0 * rng.float())))
+  }
+}
+
+test "so does any plan over or beside a pole, down to the least limit" (seed: u32) {
+  var rng = random.new(seed)
+  (from, to) = places.polar_pair(edit rng)
+  expect_plan(from, to, any_limit(edit rng, least: 1e-7))
+
+  across = from.longitude.degrees + 180.0 + rng.float() * 10.0.powi(-rng.below(16))
+  far = Position(180.0 * rng.float() - 90.0, across)
+  expect_plan(from, far, any_limit(edit rng, least: 1e-7))
+  expect_plan(far, from, any_limit(edit rng, least: 1e-7))
+}
+
+test "every leg between extreme places has a plan" {
+  set_time_limit(120s)
+  for from in places.extreme_places() {
+    for to in places.extreme_places() { expect_plan(from, to, Length.from_meters(0.1)) }
+  }
+}
+
+test "any route's plan keeps its waypoints and rhumb legs, and steers the rest" (seed: u32) {
+  var rng = random.new(seed)
+  (route, limit) = (any_route(edit rng), any_limit(edit rng, least: 1e-3))
+  plan = route.steering_plan_in_whole_minutes(limit)
+
+  var start = 0
+  for leg in route.legs() {
+    count =
+      plan.legs()[start..].find_where(each => each.to() == leg.to()) else panic("a lost waypoint")
+    points = plan.waypoints()[start..=start + count + 1]
+    expect points[0] == leg.from()
+    if leg is :rhumb(_) { expect points.size == 2 } else { expect_steered(points, limit.meters) }
+    start += count + 1
+  }
+
+  expect start == plan.legs().size
+}
