@@ -14,19 +14,36 @@ const half_turn = 180 * 60
 // Places at whole minutes that are abreast of the course and within `reach` degrees of it, in the
 // order that it passes them. The poles are left out.
 //
-// Where the course crosses a parallel, thousands of them can lie in a row along it, so only each
-// row's ends are given. A single rhumb leg joins those, and passes through all the rest.
+// Where the course nears a parallel, thousands of them can lie in a row along it, so only each
+// row's ends are given. The course bends the same way on both sides of a row, so a plan can use the
+// ends if it can use the rest. That isn't so where it crosses the equator, so that row is given
+// whole.
 pub fn marks_beside(course: GreatCircleLeg, reach: F64) -> List<Mark> {
   left = course.ends_of_axis().0
+  (start, end) = (course.from().latitude.degrees, course.to().latitude.degrees)
   lowest = minutes_from(course.lowest_latitude().degrees - reach)
   highest = minutes_up_to(course.highest_latitude().degrees + reach)
 
   var marks = List<Mark>()
   for north in max(lowest, 1 - right_angle)..min(highest + 1, right_angle) {
-    // The circle crosses the parallel twice, as far west of its axis as east of it.
+    // The circle heads south to the west of its left axis, and north as far to the east of it.
     (axis, near, far) = (left.longitude.degrees, gap(left, north, reach), gap(left, north, -reach))
-    marks.append(ends_of_row(course, reach, north, axis - far, axis - near))
-    marks.append(ends_of_row(course, reach, north, axis + near, axis + far))
+    rows = [
+      Row {
+        north,
+        west: axis - far,
+        east: axis - near,
+        is_whole: north == 0 and start > 0.0 > end,
+      },
+      Row {
+        north,
+        west: axis + near,
+        east: axis + far,
+        is_whole: north == 0 and start < 0.0 < end,
+      },
+    ]
+
+    for row in rows { marks.append(row.marks(course, reach)) }
   }
 
   marks.sorted_by(mark => mark.fraction)
@@ -41,20 +58,23 @@ fn gap(left: Position, north: Int, offset: F64) -> F64 {
   if cos_gap >= 1.0 { 0.0 } else if cos_gap > -1.0 { cos_gap.acos().to_degrees() } else { 180.0 }
 }
 
-// The first and last marks on a parallel, between two longitudes that aren't wrapped.
-fn ends_of_row(course: GreatCircleLeg, reach: F64, north: Int, west: F64, east: F64) -> List<Mark> {
-  var ends = List<Mark>(), first = minutes_from(west)
-  last = minutes_up_to(east)
-  while first <= last and ends.is_empty() {
-    if mark_at(course, reach, place_at(north, first)) is some(mark) { ends.push(mark) }
+// A stretch of a parallel. Its latitude is in minutes, and its longitudes in unwrapped degrees.
+data Row { north: Int, west: F64, east: F64, is_whole: Bool }
+
+// The row's first and last marks, or all of them if it's to be given whole.
+fn Row.marks(self, course: GreatCircleLeg, reach: F64) -> List<Mark> {
+  var marks = List<Mark>(), first = minutes_from(@west)
+  last = minutes_up_to(@east)
+  while first <= last and (marks.is_empty() or @is_whole) {
+    if mark_at(course, reach, place_at(@north, first)) is some(mark) { marks.push(mark) }
     first += 1
   }
 
-  for minutes in reverse first..last + 1 {
-    if mark_at(course, reach, place_at(north, minutes)) is some(mark) { return ends + [mark] }
+  for east in reverse first..last + 1 {
+    if mark_at(course, reach, place_at(@north, east)) is some(mark) { return marks + [mark] }
   }
 
-  ends
+  marks
 }
 
 fn mark_at(course: GreatCircleLeg, reach: F64, position: Position) -> Mark? {

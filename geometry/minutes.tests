@@ -15,6 +15,13 @@ test "a row along a parallel gives its ends, and none that's behind the start or
   expect marks_beside(course, 0.003).is_empty()
 }
 
+test "the row where the course crosses the equator is given whole" {
+  north = each(-0.004, 0.004)
+  course = course_between(Position(north, 0.01), Position(-north, 0.975))
+  expect marks_beside(course, 0.005).map(mark => mark.position)
+    == List.filled_by(58, at => Position(0.0, F64(at + 1) / 60.0))
+}
+
 test "marks come in the course's order, and wrap at the 180th meridian" {
   course = course_between(Position(10.04, -179.96), Position(9.96, 179.96))
   expect marks_beside(course, 0.001).map(mark => mark.position) == [

@@ -136,27 +136,41 @@ fn Plan.longest_leg_short_of(self, goal: Mark) -> (RhumbLeg, Mark) {
 }
 
 // Legs that fit, from the first of some marks to the last, each with the mark that it ends at. Each
-// goes as far as it can.
-fn Plan.way_through(self, marks: [Mark], reach: F64) -> List<(RhumbLeg, Mark)>? {
-  var way = List<(RhumbLeg, Mark)>(), at = 0
+// goes as far as it can, unless there's no way on from there.
+fn Plan.way_through(self, take marks: List<Mark>, reach: F64) -> List<(RhumbLeg, Mark)>? {
+  // The next leg starts from the mark at `at`, and ends short of the one at `horizon`.
+  var way = List<(RhumbLeg, Size)>(), at: Size = 0, horizon = @horizon(marks, 0, reach)
   while at < marks.size - 1 {
-    (leg, next) = try @longest_leg_among(marks, at, reach)
-    way.push((leg, marks[next]))
-    at = next
+    if @longest_leg_among(marks[..horizon], at) is some((leg, end)) {
+      way.push((leg, end))
+      at = end
+      horizon = @horizon(marks, at, reach)
+    } else {
+      // This mark is a dead end, so drop it, and try a shorter leg in place of the one that led
+      // here.
+      _ = try way.pop()
+      _ = marks.remove(at)
+      horizon = at
+      at = if way.last() is some((_, end)) { end } else { 0 }
+    }
   }
 
-  way
+  way.map(((leg, end)) => (leg, marks[end]))
 }
 
 // The leg from one mark to the farthest that it can get to, and that mark's index.
-fn Plan.longest_leg_among(self, marks: [Mark], at: Size, reach: F64) -> (RhumbLeg, Size)? {
-  from = marks[at].position
-  in_range = marks[at + 1..].partition_point(mark => not @is_cut_off(from, mark.fraction, reach))
-  for next in reverse at + 1..at + 1 + in_range {
-    if @fitting_leg(from, marks[next].position) is some(leg) { return (leg, next) }
+fn Plan.longest_leg_among(self, marks: [Mark], at: Size) -> (RhumbLeg, Size)? {
+  for end in reverse at + 1..marks.size {
+    if @fitting_leg(marks[at].position, marks[end].position) is some(leg) { return (leg, end) }
   }
 
   none
+}
+
+// The index from which no mark can be reached by one leg from the mark at `at`.
+fn Plan.horizon(self, marks: [Mark], at: Size, reach: F64) -> Size {
+  from = marks[at].position
+  at + 1 + marks[at + 1..].partition_point(mark => not @is_cut_off(from, mark.fraction, reach))
 }
 
 // Whether even a leg that ends `reach` degrees to one side of a point of the course strays too far

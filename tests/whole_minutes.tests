@@ -9,7 +9,7 @@ import ./places
 import ./route as exact
 import ./steering { any_limit, is_turn_needed, miles, stray }
 
-pub const minute = (1.0 / 60.0).to_radians()
+const minute = (1.0 / 60.0).to_radians()
 
 fn is_whole(degrees: F64) -> Bool { degrees == (degrees * 60.0).round() / 60.0 }
 
@@ -34,14 +34,14 @@ fn expect_steered(points: [Position], limit: F64) {
   expect points.size == 2 or is_turn_needed(course, course.from, course.to, limit)
 }
 
-pub fn checked_plan(globe: Sphere, from: Position, to: Position, limit: Length) -> Route {
+fn checked_plan(globe: Sphere, from: Position, to: Position, limit: Length) -> Route {
   plan = globe.route(from, [:great_circle(to)]).steering_plan_in_whole_minutes(limit)
   expect plan.from() == from and plan.to() == to and plan.legs().all(leg => leg is :rhumb(_))
   expect_steered(plan.waypoints(), limit.meters / globe.radius().meters)
   plan
 }
 
-pub fn plan_on_earth(from: (F64, F64), to: (F64, F64), limit: Length) -> Route {
+fn plan_on_earth(from: (F64, F64), to: (F64, F64), limit: Length) -> Route {
   checked_plan(Sphere.earth(), Position(from.0, from.1), Position(to.0, to.1), limit)
 }
 
@@ -103,6 +103,19 @@ test "a limit that whole minutes can't keep to is refused, at the first such leg
   expect route.steering_plan_in_whole_minutes(
     Length.from_meters(each(0.7, 10.0))
   ) fails NoWholeMinutePlan { leg: 1 }
+}
+
+test "a limit under a minute has a plan if whole minutes lie near enough" {
+  // This great circle peaks at 48°31.571′N, which is 0.429 nautical miles from a whole minute.
+  yokohama = (35.4, 139.7)
+  san_francisco = (37.8, -122.5)
+  expect plan_on_earth(yokohama, san_francisco, miles(0.431)) succeeds
+  expect plan_on_earth(yokohama, san_francisco, miles(0.429)) fails NoWholeMinutePlan { leg: 0 }
+}
+
+test "a shallow crossing of the equator may have to turn in the middle of it" {
+  plan = plan_on_earth((-0.010785, 0.8138), (0.00824, 85.11), miles(0.027))
+  expect plan.waypoints().map(point => point.latitude.degrees) == [-0.010785, 0.0, 0.00824]
 }
 
 test "a minute is the same angle on a sphere of any size" {
