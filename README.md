@@ -44,6 +44,12 @@ fn main() {
 }
 ```
 
+To turn only at whole minutes, such as 48°46′N 45°26′W, ask for the plan this way:
+
+```stet
+plan = passage.steering_plan_in_whole_minutes(Length.from_nautical_miles(5.0))
+```
+
 demo/main.stet is a longer example.
 
 ## Calls
@@ -67,6 +73,7 @@ demo/main.stet is a longer example.
 | | `heading_after(length)` | The Bearing at that run. It refuses the distances that `point_after` does |
 | | `progress(ship)` | The nearest `position` on the route, the index of its `leg`, its `run`, the length `to_go`, and its `distance` to the ship |
 | | `steering_plan(limit)` | A Route of rhumb legs that strays from this one by no more than a Length |
+| | `steering_plan_in_whole_minutes(limit)` | The same, with each turn that it adds at whole minutes of latitude and longitude |
 
 A Position has a `latitude` and a `longitude`, and answers `is_pole()` and `is_opposite(other)`. A Latitude, a Longitude and a Bearing each have `degrees`, and bearings run clockwise from true north. A Length comes from `Length.from_meters`, `from_kilometers` or `from_nautical_miles`, and has `meters`, `kilometers()` and `nautical_miles()`.
 
@@ -83,11 +90,14 @@ A number that makes no sense, such as a latitude of 91, a NaN or a fraction over
 
 If a route's leg has no single answer, `route` fails with `NoSingleLeg`, which has the first such `leg` and its `reason`. Legs are counted from 0.
 
+If a limit is too tight for any turns at whole minutes, `steering_plan_in_whole_minutes` fails with `NoWholeMinutePlan`, which has the first such `leg`. It never strays past the limit, or leaves a turn unrounded, to give you a plan. A limit of a nautical mile on Earth, or that same angle on another sphere, is enough for any route. A tighter one gets a plan if the legs come near enough to whole minutes, or need no turns.
+
 ## Routes and plans
 - A waypoint's run gives that waypoint unchanged, unless another has the same run.
 - A waypoint belongs to the next leg that goes somewhere, or else to the last one that does, or else to the first leg. That leg gives its heading, and is the one that `progress` names.
 - Only points where the route stops getting nearer can tie. A waypoint that joins legs is one point, even if it's repeated straight away. A place that the route leaves and comes back to is two.
 - A plan keeps the route's waypoints and rhumb legs. The waypoints that it adds lie on the great-circle legs, in order. It adds none where one rhumb leg would stay within 99% of the limit, and leaving one out would stray more than that, or leave no single rhumb leg.
+- A whole-minute plan is the same, except that the waypoints it adds are within a minute of arc of their legs, and needn't be on them. Each of their coordinates is the float that's nearest to a whole number of sixtieths of a degree, and a pole counts. The route's own waypoints are never rounded. The plan's legs, runs, headings, length and progress all come from the waypoints that it gives.
 
 ## Poles, wrapping and rounding
 - A longitude is wrapped to be over -180 and at most 180, and a pole's is always 0. So `Position(10.0, -180.0) == Position(10.0, 180.0)`, though `==` makes no allowance for rounding.

@@ -1,5 +1,5 @@
 // Compares the two ways to sail from Yokohama to San Francisco, and then plans and follows a
-// passage between them.
+// passage between them, with its turns in whole minutes.
 
 import sphere { Bearing, Leg, Length, Position, Route, Sphere }
 
@@ -29,12 +29,12 @@ fn main() {
 
   off_the_cape = Position(34.7, 140.0)
   passage = earth.route(yokohama, [:rhumb(off_the_cape), :great_circle(san_francisco)])
-  plan = passage.steering_plan(Length.from_nautical_miles(20.0))
+  plan = passage.steering_plan_in_whole_minutes(Length.from_nautical_miles(20.0))
   Console.print("A passage of {miles(passage.length())}, steered in {miles(plan.length())}")
   for at, leg in plan.legs() {
     heading = plan.heading_after(plan.runs()[at])
     Console.print(
-      "  From {rounded(leg.from())}, steer {compass(heading)} for {miles(leg.length())}"
+      "  From {charted(leg.from())}, steer {compass(heading)} for {miles(leg.length())}"
     )
   }
 
@@ -64,4 +64,15 @@ fn miles(length: Length) -> Text { "{length.nautical_miles().to_fixed(0)} nautic
 
 fn rounded(place: Position) -> Position {
   Position(place.latitude.degrees.round_to(1), place.longitude.degrees.round_to(1))
+}
+
+// A position as it's written in a passage plan, such as 48°46′N 45°26′W.
+fn charted(place: Position) -> Text {
+  latitude = degrees_and_minutes(place.latitude.degrees, "N", "S")
+  "{latitude} {degrees_and_minutes(place.longitude.degrees, "E", "W")}"
+}
+
+fn degrees_and_minutes(degrees: F64, positive: Str, negative: Str) -> Text {
+  minutes = (degrees.abs() * 60.0).round().to_int() else panic("a coordinate is finite")
+  "{minutes / 60}°{(minutes % 60).zero_pad(2)}′{if degrees < 0.0 { negative } else { positive }}"
 }

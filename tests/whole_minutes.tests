@@ -133,19 +133,21 @@ test "a plan that's too long to hold is out of range" {
   expect route.steering_plan_in_whole_minutes(globe.radius()) fails OutOfRange.length(_)
 }
 
-// Only a limit that's under a minute may be refused.
+// A nautical mile on Earth, which is just under a minute. README.md says that it's always enough.
+const ample_limit = 1852.0 / 6_371_008.8
+
 fn expect_plan(from: Position, to: Position, limit: Length) {
   if from.is_opposite(to) { return }
   _ = checked_plan(unit_sphere(), from, to, limit) catch NoWholeMinutePlan(_) {
-    expect limit.meters < minute
+    expect limit.meters < ample_limit
   }
 }
 
 test "any great circle's plan stays within its limit, and has no turn to spare" (seed: u32) {
   var rng = random.new(seed)
   (from, to) = places.leg_ends(edit rng)
-  expect_plan(from, to, any_limit(edit rng, least: minute))
-  expect_plan(from, to, Length.from_meters(minute))
+  expect_plan(from, to, any_limit(edit rng, least: ample_limit))
+  expect_plan(from, to, Length.from_meters(ample_limit))
 }
 
 test "so does any plan whose limit is just too tight for one leg" (seed: u32) {
