@@ -119,14 +119,15 @@ The proofs are about calls that don't panic, and they take the trigonometry as i
 - **A route** has one leg for each stage, of the kind that was asked for, and keeps its waypoints unchanged. With no stages, it's refused. When else it's refused is only tested.
 - **Points on a route.** One or more parts give one more point than that, with the route's ends unchanged and the rest from `point_at`. A point or a heading is refused as past the end exactly when its distance is over the route's length by more than the allowance. Where the points fall, what the headings and runs are, that a route's own length is never refused, and all of `progress`, are only tested.
 - **A route's latitudes** are the highest and lowest of its legs'.
-- **Steering plans** have rhumb legs only. A limit is refused exactly when it's 0, or under a ten-millionth of the radius as a float gives that.
+- **Steering plans** of both kinds have rhumb legs only. A limit is out of range exactly when it's 0, or under a ten-millionth of the radius as a float gives that.
+- **A whole-minute plan** starts and ends where its route does, and has every one of the route's waypoints, unchanged. Each of its other waypoints is at whole minutes. That they come in order, that a turn is within a minute of its leg, and when a limit is too tight for whole minutes, are only tested.
 
 ## What's checked on every call
 - A crossing is within the tolerance of both legs. It's proved that no point is returned without passing that check. One that fails it gives none.
-- A plan measures how far each new rhumb leg strays at its farthest, and keeps it only if that's within the limit. It's proved that no leg is chosen for a great circle without passing that check. That the measure is the true one, that the limit is turned into the right angle for it, and that a plan is always found, are only tested.
+- A plan of either kind measures how far each new rhumb leg strays at its farthest, and keeps it only if that's within the limit. It's proved that no leg is chosen for a great circle without passing that check. That the measure is the true one, that the limit is turned into the right angle for it, and that an ordinary plan is always found, are only tested.
 - Every latitude, longitude, bearing and length is in range, and is never a NaN. It's proved that an angle, a radius or a length in meters is refused exactly when it makes no sense. A number that the package works out or wraps is checked, and would panic if it were out of range.
 
 ## What's only tested
 All of the trigonometry: lengths, bearings, where waypoints fall, that a great-circle leg is the shortest and a rhumb leg holds its heading, and the parts named above. So are the other rules for routes and plans, the wording of failures, and that no call panics.
 
-The tests compare the package with 60-digit reference values, with textbook vector and chart formulas, and with searches along the leg. Great-circle waypoints, bearings, latitudes, nearest points and crossings are also compared with a model that finds each leg's plane to about 50 digits, so that it can judge nearly opposite legs. Plans are judged by searching each rhumb leg for its farthest point from that model. Random places lean toward the poles, the 180th meridian, and ends that are nearly the same or nearly opposite.
+The tests compare the package with 60-digit reference values, with textbook vector and chart formulas, and with searches along the leg. Great-circle waypoints, bearings, latitudes, nearest points and crossings are also compared with a model that finds each leg's plane to about 50 digits, so that it can judge nearly opposite legs. Plans are judged by searching each rhumb leg for its farthest point from that model. Refusals of whole-minute plans are compared with trying every turn, on legs of a few degrees that are away from the poles. Random places lean toward the poles, the 180th meridian, and ends that are nearly the same or nearly opposite.

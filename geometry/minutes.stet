@@ -11,6 +11,33 @@ pub const minutes_per_degree = 60.0
 const right_angle = 90 * 60
 const half_turn = 180 * 60
 
+// An angle in whole minutes. A longitude may be a turn or so too large until it's wrapped.
+type Minutes = Int where -4 * half_turn <= it <= 4 * half_turn
+
+// Each coordinate is the float that's nearest to a whole number of sixtieths of a degree.
+pub spec fn is_at_whole_minutes(place: Position) -> Bool {
+  is_whole(place.latitude.degrees) and is_whole(place.longitude.degrees)
+}
+
+spec fn is_whole(degrees: F64) -> Bool {
+  any minutes: Int { degrees == F64(minutes) / 60.0 }
+}
+
+proof fn sixtieths(degrees: F64, minutes: Int) {
+  require degrees == F64(minutes) / 60.0
+
+  claim is_whole(degrees)
+}
+
+pub proof fn pole_is_whole(pole: Position) {
+  require pole.is_pole()
+
+  claim is_at_whole_minutes(pole)
+
+  sixtieths(pole.latitude.degrees, if pole.latitude.degrees > 0.0 { 5400 } else { -5400 })
+  sixtieths(pole.longitude.degrees, 0)
+}
+
 // Places at whole minutes that are abreast of the course and within `reach` degrees of it, in the
 // order that it passes them. The poles are left out.
 //
@@ -19,6 +46,8 @@ const half_turn = 180 * 60
 // ends if it can use the rest. That isn't so where it crosses the equator, so that row is given
 // whole.
 pub fn marks_beside(course: GreatCircleLeg, reach: F64) -> List<Mark> {
+  claim every mark in result { is_at_whole_minutes(mark.position) }
+
   left = course.ends_of_axis().0
   (start, end) = (course.from().latitude.degrees, course.to().latitude.degrees)
   lowest = minutes_from(course.lowest_latitude().degrees - reach)
@@ -63,7 +92,9 @@ data Row { north: Int, west: F64, east: F64, is_whole: Bool }
 
 // The row's first and last marks, or all of them if it's to be given whole.
 fn Row.marks(self, course: GreatCircleLeg, reach: F64) -> List<Mark> {
-  var marks = List<Mark>(), first = minutes_from(@west)
+  claim every mark in result { is_at_whole_minutes(mark.position) }
+
+  var marks = List<Mark>(), first: Int = minutes_from(@west)
   last = minutes_up_to(@east)
   while first <= last and (marks.is_empty() or @is_whole) {
     if mark_at(course, reach, place_at(@north, first)) is some(mark) { marks.push(mark) }
@@ -86,15 +117,22 @@ fn mark_at(course: GreatCircleLeg, reach: F64, position: Position) -> Mark? {
   }
 }
 
-fn place_at(north: Int, east: Int) -> Position {
+fn place_at(north: Int, east: Minutes) -> Position {
+  claim is_at_whole_minutes(result)
+
   // Wrapping the degrees instead would leave them short of the nearest float.
   wrapped = half_turn - (half_turn - east).floor_mod(2 * half_turn)
-  Position.computed(F64(north) / minutes_per_degree, F64(wrapped) / minutes_per_degree)
+  prove -10799.0 <= F64(wrapped) <= 10800.0
+  prove -180.0 < F64(wrapped) / minutes_per_degree <= 180.0
+  place = Position.computed(F64(north) / minutes_per_degree, F64(wrapped) / minutes_per_degree)
+  proof sixtieths(place.latitude.degrees, north)
+  proof sixtieths(place.longitude.degrees, if place.is_pole() { 0 } else { wrapped })
+  place
 }
 
-fn minutes_from(degrees: F64) -> Int { -minutes_up_to(-degrees) }
+fn minutes_from(degrees: F64) -> Minutes { -minutes_up_to(-degrees) }
 
-fn minutes_up_to(degrees: F64) -> Int {
+fn minutes_up_to(degrees: F64) -> Minutes {
   (degrees * minutes_per_degree).floor().to_int(-4 * half_turn, 4 * half_turn)
     else panic("an angle is within two turns of zero")
 }

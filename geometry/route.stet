@@ -4,6 +4,7 @@ import math { ExactSum }
 import ./degrees { tolerance }
 import ./leg { Fraction, Leg, share }
 import ./measures { Bearing, Latitude, Length, OutOfRange }
+import ./minutes { is_at_whole_minutes }
 import ./position { Position }
 import ./progress { Progress }
 import ./radius { Radius }
@@ -25,6 +26,7 @@ pub type Route {
   claim @legs.size >= 1 and @waypoints.size == @legs.size + 1
   claim @runs.size == @waypoints.size and @arcs.size == @waypoints.size
   claim @owners.size == @waypoints.size and every owner in @owners { owner < @legs.size }
+  claim every at, leg in @legs { identical(@waypoints[at + 1], leg.to()) }
 
 pub fn through(start: Position, stages: [Stage], radius: Radius) -> Route
     fails OutOfRange | NoSingleLeg {
@@ -57,9 +59,7 @@ fn joining(start: Position, take legs: List<RouteLeg>, radius: Radius) -> Route 
     identical(result.from(), start) and identical(result.legs, old legs)
   }
 
-  claim if succeeds {
-    every at, leg in result.legs { identical(result.waypoints[at + 1], leg.to()) }
-  }
+  claim never (fails :limit(_))
 
   if legs.is_empty() { fail :waypoints(1) }
 
@@ -205,23 +205,67 @@ pub fn Route.steering_plan(self, limit: Length) -> Route fails OutOfRange {
 
 // A steering plan whose added waypoints are at whole minutes of latitude and longitude, within a
 // minute of their legs. It fails with NoWholeMinutePlan if no such plan keeps to the limit, which
-// can only be so of a limit that's under a minute of arc.
+// takes a limit that's under a nautical mile on Earth.
 pub fn Route.steering_plan_in_whole_minutes(self, limit: Length) -> Route
     fails OutOfRange | NoWholeMinutePlan {
+  claim (fails OutOfRange.limit(_))
+    == (limit.meters == 0.0 or limit.meters < 1e-7 * @radius.length.meters)
+  claim if succeeds {
+    every leg in result.legs { leg is :rhumb(_) }
+  }
+
+  // Every turn that's added is at whole minutes.
+  claim if succeeds {
+    every waypoint in result.waypoints { is_at_whole_minutes(waypoint) or @has_waypoint(waypoint) }
+  }
+
+  // None of the route's own waypoints is lost or moved.
+  claim if succeeds {
+    identical(result.from(), @from()) and identical(result.to(), @to())
+  }
+
+  claim if succeeds {
+    every waypoint in @waypoints { result.has_waypoint(waypoint) }
+  }
+
   leeway = steering.leeway(limit, @radius)
   var legs = List<RouteLeg>()
+
+  // The index of the last of the plan's legs for each of the route's.
+  spec var ends = List<Int>()
   for index, leg in @legs {
+    invariant ends.size == index and (index == 0 or ends[index - 1] == legs.size - 1)
+    invariant every at, end in ends {
+      0 <= end < legs.size and identical(legs[end].to(), @waypoints[at + 1])
+    }
+
+    invariant every kept in legs { kept is :rhumb(_) }
+    invariant every kept in legs { is_at_whole_minutes(kept.to()) or @has_waypoint(kept.to()) }
+
     match leg {
       :great_circle(course) => {
         steered = steering.whole_minute_legs_along(course, leeway)
           else fail NoWholeMinutePlan { leg: index }
-        for steady in steered { legs.push(:rhumb(steady)) }
+        legs.append(steered.map(steady => :rhumb(steady)))
       }
       :rhumb(_) => legs.push(leg)
     }
+
+    prove legs.size >= 1 and identical(legs[legs.size - 1].to(), @waypoints[index + 1])
+    spec ends += [legs.size - 1]
   }
 
-  joining(@from(), legs, @radius)
+  plan = joining(@from(), legs, @radius)
+  prove every at in 1..plan.waypoints.size { identical(plan.waypoints[at], plan.legs[at - 1].to()) }
+  prove every at in 1..@waypoints.size {
+    identical(plan.waypoints[ends[at - 1] + 1], @waypoints[at])
+  }
+
+  plan
+}
+
+spec fn Route.has_waypoint(self, place: Position) -> Bool {
+  any waypoint in @waypoints { identical(waypoint, place) }
 }
 
 fn along_route(meters: F64) -> Length {

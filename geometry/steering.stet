@@ -4,7 +4,7 @@ import ./degrees { tolerance }
 import ./great_circle { GreatCircleLeg }
 import ./leg { Fraction, Leg, Mark }
 import ./measures { Length, OutOfRange }
-import ./minutes { minutes_per_degree }
+import ./minutes { is_at_whole_minutes, minutes_per_degree }
 import ./nearest
 import ./position { Position }
 import ./radius { Radius }
@@ -58,23 +58,41 @@ pub fn legs_along(course: GreatCircleLeg, leeway: F64) -> List<RhumbLeg> {
 // As `legs_along`, but the legs meet at whole minutes, within a minute of the course. There are
 // none if no such legs stay near enough.
 pub fn whole_minute_legs_along(course: GreatCircleLeg, leeway: F64) -> List<RhumbLeg>? {
+  claim if result is some(legs) {
+    every leg in legs {
+      stray(course, leg) <= leeway and stray_past_ends(course, leg) <= leeway
+    }
+  }
+
+  claim if result is some(legs) {
+    every leg in legs {
+      is_at_whole_minutes(leg.to()) or identical(leg.to(), course.to())
+    }
+  }
+
+  claim if result is some(legs) {
+    legs.size >= 1 and identical(legs[legs.size - 1].to(), course.to())
+  }
+
   start = Mark { fraction: 0.0, position: course.from() }
   var plan = Plan { course, leeway, turns: :whole_minutes, legs: [], reached: start }
   if plan.fitting_leg(course.from(), course.to()) is some(whole) { return [whole] }
 
   reach = min(leeway, usable_share / minutes_per_degree)
   marks = minutes.marks_beside(course, reach)
-  for goal in poles_near(course, reach) + [Mark { fraction: 1.0, position: course.to() }] {
-    between = marks.filter(mark => plan.reached.fraction <= mark.fraction <= goal.fraction)
-    way = try plan.way_through([plan.reached] + between + [goal], reach)
-    for (leg, end) in way { plan.add(leg, end) }
+  for pole in poles_near(course, reach) {
+    proof minutes.pole_is_whole(pole.position)
+    if not plan.extend_through(marks, pole, reach) { return none }
   }
 
-  plan.legs
+  end = Mark { fraction: 1.0, position: course.to() }
+  if plan.extend_through(marks, end, reach) { plan.legs } else { none }
 }
 
 // The poles that are on the course, or are abreast of it and within `reach` degrees.
 fn poles_near(course: GreatCircleLeg, reach: F64) -> List<Mark> {
+  claim every mark in result { mark.position.is_pole() }
+
   marks = poles.filter_map(pole => {
     closest = nearest.choose(course, pole)
     if closest.arc <= tolerance or (closest.arc <= reach and 0.0 < closest.fraction < 1.0) {
@@ -102,6 +120,11 @@ fn Plan.extend_to(edit self, goal: Mark) {
 // came before may turn out not to be needed.
 fn Plan.add(edit self, leg: RhumbLeg, end: Mark) {
   proved require stays_near(@course, leg, @leeway, @turns)
+
+  claim identical(@course, old @course) and identical(@leeway, old @leeway) and @turns == old @turns
+  claim @legs.size >= 1 and identical(@legs[@legs.size - 1].to(), leg.to())
+  claim @legs.size <= (old @legs).size + 1
+  claim every at in 0..@legs.size - 1 { identical(@legs[at], (old @legs)[at]) }
 
   var latest = leg
   while @legs.last() is some(before) and @fitting_leg(before.from(), leg.to()) is some(merged) {
@@ -135,31 +158,99 @@ fn Plan.longest_leg_short_of(self, goal: Mark) -> (RhumbLeg, Mark) {
   best else panic("a rhumb leg that's shorter than the leeway can't stray too far")
 }
 
-// Legs that fit, from the first of some marks to the last, each with the mark that it ends at. Each
-// goes as far as it can, unless there's no way on from there.
-fn Plan.way_through(self, take marks: List<Mark>, reach: F64) -> List<(RhumbLeg, Mark)>? {
-  // The next leg starts from the mark at `at`, and ends short of the one at `horizon`.
-  var way = List<(RhumbLeg, Size)>(), at: Size = 0, horizon = @horizon(marks, 0, reach)
-  while at < marks.size - 1 {
-    if @longest_leg_among(marks[..horizon], at) is some((leg, end)) {
-      way.push((leg, end))
-      at = end
-      horizon = @horizon(marks, at, reach)
-    } else {
-      // This mark is a dead end, so drop it, and try a shorter leg in place of the one that led
-      // here.
-      _ = try way.pop()
-      _ = marks.remove(at)
-      horizon = at
-      at = if way.last() is some((_, end)) { end } else { 0 }
+// Extends the plan to a goal by way of some of the marks, and says whether it could.
+fn Plan.extend_through(edit self, marks: [Mark], goal: Mark, reach: F64) -> Bool {
+  proved require @has_whole_turns() and @may_stop_at(goal.position)
+  proved require every mark in marks { is_at_whole_minutes(mark.position) }
+
+  claim identical(@course, old @course) and identical(@leeway, old @leeway) and @turns == old @turns
+  claim @has_whole_turns()
+  claim if result {
+    @legs.size >= 1 and identical(@legs[@legs.size - 1].to(), goal.position)
+  }
+
+  between = marks.filter(mark => @reached.fraction <= mark.fraction <= goal.fraction)
+  way = @way_through([@reached] + between + [goal], reach) else return false
+  for at, step in way {
+    invariant @has_whole_turns()
+    invariant at == 0
+      or (@legs.size >= 1 and identical(@legs[@legs.size - 1].to(), way[at - 1].leg.to()))
+
+    @add(step.leg, step.end)
+  }
+
+  true
+}
+
+spec fn Plan.has_whole_turns(self) -> Bool {
+  every leg in @legs { @may_stop_at(leg.to()) }
+}
+
+spec fn Plan.may_stop_at(self, place: Position) -> Bool {
+  is_at_whole_minutes(place) or identical(place, @course.to())
+}
+
+// A leg between two of a list's marks, and the index of the one that it starts from.
+data Step { start: Size, leg: RhumbLeg, end: Mark }
+
+// Legs that fit, from the first of some marks to the last. Each goes as far as it can, unless
+// there's no way on from there.
+fn Plan.way_through(self, take marks: List<Mark>, reach: F64) -> List<Step>? {
+  require marks.size >= 2
+  proved require every at in 1..marks.size { @may_stop_at(marks[at].position) }
+
+  spec goal = (old marks)[(old marks).size - 1].position
+
+  claim if result is some(way) {
+    every step in way {
+      stays_near(@course, step.leg, @leeway, @turns) and @may_stop_at(step.leg.to())
     }
   }
 
-  way.map(((leg, end)) => (leg, marks[end]))
+  claim if result is some(way) {
+    way.size >= 1 and identical(way[way.size - 1].leg.to(), goal)
+  }
+
+  // The next leg starts from the mark at `at`, and ends short of the one at `horizon`.
+  var way = List<Step>(), at: Size = 0, horizon = @horizon(marks, 0, reach)
+  while at < marks.size - 1 {
+    invariant at < horizon <= marks.size and marks.size >= 2
+    invariant identical(marks[marks.size - 1].position, goal)
+    invariant every index in 1..marks.size { @may_stop_at(marks[index].position) }
+    invariant every step in way {
+      stays_near(@course, step.leg, @leeway, @turns) and @may_stop_at(step.leg.to())
+    }
+
+    invariant every index in 1..way.size { way[index - 1].start < way[index].start }
+    invariant way.size == 0 or way[way.size - 1].start < at
+    invariant if at == marks.size - 1 {
+      way.size >= 1 and identical(way[way.size - 1].leg.to(), goal)
+    }
+
+    if @longest_leg_among(marks[..horizon], at) is some((leg, end)) {
+      way.push(Step { start: at, leg, end: marks[end] })
+      at = end
+      horizon = @horizon(marks, at, reach)
+    } else {
+      // This mark is a dead end, so drop it, and try a shorter leg than the one that led here.
+      step = try way.pop()
+      _ = marks.remove(at)
+      horizon = at
+      at = step.start
+    }
+  }
+
+  way
 }
 
 // The leg from one mark to the farthest that it can get to, and that mark's index.
 fn Plan.longest_leg_among(self, marks: [Mark], at: Size) -> (RhumbLeg, Size)? {
+  claim if result is some((leg, end)) {
+    at < end < marks.size
+      and identical(leg.to(), marks[end].position)
+      and stays_near(@course, leg, @leeway, @turns)
+  }
+
   for end in reverse at + 1..marks.size {
     if @fitting_leg(marks[at].position, marks[end].position) is some(leg) { return (leg, end) }
   }
@@ -169,6 +260,10 @@ fn Plan.longest_leg_among(self, marks: [Mark], at: Size) -> (RhumbLeg, Size)? {
 
 // The index from which no mark can be reached by one leg from the mark at `at`.
 fn Plan.horizon(self, marks: [Mark], at: Size, reach: F64) -> Size {
+  require at < marks.size
+
+  claim at < result <= marks.size
+
   from = marks[at].position
   at + 1 + marks[at + 1..].partition_point(mark => not @is_cut_off(from, mark.fraction, reach))
 }
