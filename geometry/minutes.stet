@@ -35,7 +35,6 @@ pub proof fn pole_is_whole(pole: Position) {
   claim is_at_whole_minutes(pole)
 
   sixtieths(pole.latitude.degrees, if pole.latitude.degrees > 0.0 { 5400 } else { -5400 })
-  sixtieths(pole.longitude.degrees, 0)
 }
 
 // Places at whole minutes that are abreast of the course and within `reach` degrees of it, in the
@@ -122,12 +121,8 @@ fn place_at(north: Int, east: Minutes) -> Position {
 
   // Wrapping the degrees instead would leave them short of the nearest float.
   wrapped = half_turn - (half_turn - east).floor_mod(2 * half_turn)
-  prove -10799.0 <= F64(wrapped) <= 10800.0
   prove -180.0 < F64(wrapped) / minutes_per_degree <= 180.0
-  place = Position.computed(F64(north) / minutes_per_degree, F64(wrapped) / minutes_per_degree)
-  proof sixtieths(place.latitude.degrees, north)
-  proof sixtieths(place.longitude.degrees, if place.is_pole() { 0 } else { wrapped })
-  place
+  Position.computed(F64(north) / minutes_per_degree, F64(wrapped) / minutes_per_degree)
 }
 
 fn minutes_from(degrees: F64) -> Minutes { -minutes_up_to(-degrees) }

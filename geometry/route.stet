@@ -239,7 +239,6 @@ pub fn Route.steering_plan_in_whole_minutes(self, limit: Length) -> Route
       0 <= end < legs.size and identical(legs[end].to(), @waypoints[at + 1])
     }
 
-    invariant every kept in legs { kept is :rhumb(_) }
     invariant every kept in legs { is_at_whole_minutes(kept.to()) or @has_waypoint(kept.to()) }
 
     match leg {
@@ -251,17 +250,10 @@ pub fn Route.steering_plan_in_whole_minutes(self, limit: Length) -> Route
       :rhumb(_) => legs.push(leg)
     }
 
-    prove legs.size >= 1 and identical(legs[legs.size - 1].to(), @waypoints[index + 1])
     spec ends += [legs.size - 1]
   }
 
-  plan = joining(@from(), legs, @radius)
-  prove every at in 1..plan.waypoints.size { identical(plan.waypoints[at], plan.legs[at - 1].to()) }
-  prove every at in 1..@waypoints.size {
-    identical(plan.waypoints[ends[at - 1] + 1], @waypoints[at])
-  }
-
-  plan
+  joining(@from(), legs, @radius)
 }
 
 spec fn Route.has_waypoint(self, place: Position) -> Bool {

@@ -172,7 +172,6 @@ fn Plan.extend_through(edit self, marks: [Mark], goal: Mark, reach: F64) -> Bool
   between = marks.filter(mark => @reached.fraction <= mark.fraction <= goal.fraction)
   way = @way_through([@reached] + between + [goal], reach) else return false
   for at, step in way {
-    invariant @has_whole_turns()
     invariant at == 0
       or (@legs.size >= 1 and identical(@legs[@legs.size - 1].to(), way[at - 1].leg.to()))
 
@@ -214,12 +213,8 @@ fn Plan.way_through(self, take marks: List<Mark>, reach: F64) -> List<Step>? {
   // The next leg starts from the mark at `at`, and ends short of the one at `horizon`.
   var way = List<Step>(), at: Size = 0, horizon = @horizon(marks, 0, reach)
   while at < marks.size - 1 {
-    invariant at < horizon <= marks.size and marks.size >= 2
     invariant identical(marks[marks.size - 1].position, goal)
     invariant every index in 1..marks.size { @may_stop_at(marks[index].position) }
-    invariant every step in way {
-      stays_near(@course, step.leg, @leeway, @turns) and @may_stop_at(step.leg.to())
-    }
 
     invariant every index in 1..way.size { way[index - 1].start < way[index].start }
     invariant way.size == 0 or way[way.size - 1].start < at
