@@ -107,24 +107,26 @@ If a limit is too tight for any turns at whole minutes, `steering_plan_in_whole_
 - The real Earth is flattened, so its lengths differ from a sphere's by up to about 0.6%.
 
 ## What's proved
-The proofs are about calls that don't panic, and they take the trigonometry as it comes. So a "distance" here is the one that the package works out, and that it's the true one is only tested. Laws that take several calls are in proved.stet.
+The proofs are about calls that don't panic, and they take the trigonometry as it comes. So a "distance" here is the one that the package works out, and that it's the true one is only tested. The *tolerance* is 1e-12 degrees, as above. Laws that take several calls are in proved.stet.
 
 - **Legs.** Ends that are within the tolerance of opposite are refused, and all others get a great-circle leg. They get a rhumb leg too, unless they're on opposite meridians and neither is a pole. A leg keeps the ends that it was given, and its length is the sphere's `distance` or `rhumb_distance` between them.
 - **Dividing.** One or more parts give one more point than that. The first and last are the leg's ends, unchanged, and the rest are what `point_at` gives at even fractions.
 - **A point after a distance.** It's refused exactly when that's past the end by more than the tolerance, on the leg's own sphere. A distance of 0 gives the start, one that's short of the length gives `point_at` for its share of it, and any other that's allowed gives the end, unchanged. A length of up to a circumference comes back from kilometers or nautical miles no more than the tolerance longer, if the radius is from 1e-50 m to 1e50 m. That a leg's own length is never refused, whichever end it's measured from and however it's kept, is only tested.
 - **The nearest point,** even in a tie, is the one that `point_at` gives for its `fraction`, and its `distance` is the sphere's distance from its `position` to the bystander. Neither end is nearer by more than the tolerance. That no point between the ends is nearer, which of two almost equally near points is the true one, and when there's a tie, are only tested.
-- **Crossings.** Legs that have an end in common are never said to miss. If an end is found on both legs, any single answer is an unchanged end, within twice the tolerance of that one. `:overlap` is only reported if two separate ends are on both legs. Finding that an end touches the middle of the other leg, or that two legs cross between their ends, is only tested.
-- **Latitudes.** No end or waypoint of a leg is above its highest latitude or below its lowest, since each waypoint is held within them. A rhumb leg reaches both. That a great-circle leg reaches them, and that they're those of its true route, are only tested.
+- **Crossings.** Legs that have an end in common are never said to miss. If legs are found to touch at an end, and don't overlap, the answer is an unchanged end at that place, to within twice the tolerance. `:overlap` is only reported if two separate ends are on both legs. Finding that an end touches the middle of the other leg, or that two legs cross between their ends, is only tested.
+- **Latitudes.** No point that a leg's `point_at` gives is above its highest latitude or below its lowest, since each is held within them. A rhumb leg reaches both. That a great-circle leg reaches them, and that they're those of its true route, are only tested.
 - **Poles.** A rhumb leg that starts or ends at a pole follows the other end's meridian. For a great-circle leg, that's only tested.
 - **A route** has one leg for each stage, of the kind that was asked for, and keeps its waypoints unchanged. With no stages, it's refused. When else it's refused is only tested.
-- **Points on a route.** One or more parts give one more point than that, with the route's ends unchanged and the rest from `point_at`. A point or a heading is refused as past the end exactly when its distance is over the route's length by more than the allowance. Where the points fall, what the headings and runs are, that a route's own length is never refused, and all of `progress`, are only tested.
+- **Points on a route.** One or more parts give one more point than that, with the route's ends unchanged and the rest from `point_at`. A point or a heading is refused as past the end exactly when its distance is over the route's length by more than the tolerance times its number of legs. Where the points fall, what the headings and runs are, that a route's own length is never refused, and all of `progress`, are only tested.
 - **A route's latitudes** are the highest and lowest of its legs'.
-- **Steering plans** of both kinds have rhumb legs only. A limit is out of range exactly when it's 0, or under a ten-millionth of the radius as a float gives that.
-- **A whole-minute plan** starts and ends where its route does, and has every one of the route's waypoints, unchanged. Each of its other waypoints is at whole minutes. That they come in order, that a turn is within a minute of its leg, and when a limit is too tight for whole minutes, are only tested.
+- **Steering plans** of both kinds have rhumb legs only. A limit is out of range exactly when it's 0, or under a ten-millionth of the radius. That an ordinary plan keeps the route's ends and waypoints, and that either kind keeps its rhumb legs, are only tested.
+- **A whole-minute plan,** if you get one, starts and ends where its route does, and has every one of the route's waypoints, unchanged. Each of its other waypoints is at whole minutes. That they come in order, and that a turn is within a minute of its leg, are only tested. Nothing proves that you get a plan whenever there is one, and REVIEWS.md has legs beside a pole that are wrongly refused.
+
+For routes and plans alike, it's only tested that each leg starts where the one before it ends, and that they keep their sphere's radius.
 
 ## What's checked on every call
 - A crossing is within the tolerance of both legs. It's proved that no point is returned without passing that check. One that fails it gives none.
-- A plan of either kind measures how far each new rhumb leg strays at its farthest, and keeps it only if that's within the limit. It's proved that no leg is chosen for a great circle without passing that check. That the measure is the true one, that the limit is turned into the right angle for it, and that an ordinary plan is always found, are only tested.
+- A plan of either kind measures how far each new rhumb leg strays at its farthest, and keeps it only if that's within the limit. It's proved that the search along a great circle only gives legs that pass that check. The rest of the promise never to stray is only tested: that the measure is the true one, that the search is given your limit as the right angle, and that the plan is made of the legs that it gives. So is that an ordinary plan is always found.
 - Every latitude, longitude, bearing and length is in range, and is never a NaN. It's proved that an angle, a radius or a length in meters is refused exactly when it makes no sense. A number that the package works out or wraps is checked, and would panic if it were out of range.
 
 ## What's only tested
