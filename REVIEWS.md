@@ -38,3 +38,26 @@ I called the package from a separate program, and judged its answers by my own v
 - **Refusals:** about 2,500, each compared with a search of every whole minute beside the leg. That found bug 1. With a limit of 1 nautical mile, none of 8,000 more legs was refused as too tight, and the slowest took 0.2 s.
 - **Routes:** about 25,000 that mix both kinds of leg, with poles and repeated waypoints. I checked lengths, points, headings, latitudes and progress, and about as many pairs of legs for crossings. About 20,000 legs that were built to touch another all met it.
 - **Sizes:** a route of 200,000 legs that are all equally near the ship (0.4 s), plans for 2,000 long legs (10 s, or 22 s in whole minutes), New York to Hong Kong at the least limit (0.6 s), and plans on spheres from 5e-324 m to 1e307 m.
+
+## 2027-01-06, second review, at 9684c9a
+One small bug. The code hasn't changed since the review above, so its two bugs are still open. Inputs are on Earth, in degrees north and then degrees east.
+
+### Bug 3: the heading at a pole can be due north, east or west where the route leaves due south
+- **Input:** a route of one great circle from (71, 0) to (86, 180), with a ship at the North Pole. Ask for `here = route.progress(ship)` and then `route.heading_after(here.run)`, as the demo does.
+- **Right answer:** 180°. NOTES.md says that where a great circle passes over a pole, its heading at the pole is the one that it leaves on. The same passage gives 180° if it's two rhumb legs that meet at the pole.
+- **What it did:** `progress` gave exactly 90°N 0°E, 0 m from the ship, with a run of 2112706.524437125 m. The heading at that run was 0°, which is due north from the North Pole.
+
+Of the 7,921 routes from (a, 0) to (b, 180), for whole degrees from 1 to 89, 299 give 0°. In 94 of those, `progress` gives the pole exactly. As many give 180° at the South Pole.
+
+The heading can also be sideways. Halfway along (10, 0.1) to (10, -179.9) it's 90°, and halfway along (10, 0.8) to (10, -179.2) it's 270°. As floats, those legs miss the pole by nanometers, so this is less clear-cut. But that's well within the tolerance, and the first one's steering plan turns at the pole.
+
+### For the owner to decide
+- **Should a waypoint's run still give its heading after it's been kept in other units?** Take rhumb legs through (20, 0), (20, 10) and (0, 10). The heading at the second waypoint's run is 180°. If that run is taken out in nautical miles and put back, it's a ten-billionth of a meter short, and the heading is 90°, which is the leg before's. That happened on 92 of 3,481 such routes. No rule forbids it, since only a route's end has an allowance. But a caller who keeps the runs in nautical miles would list the old heading at some turns, with no warning.
+
+### What I tried
+I added the package to a separate project, as README.md says to, and ran README.md's two programs there. Nothing else was wrong.
+- **Single legs:** about 49,000, of both kinds, against my own 60-digit formulas. Lengths, points and nearest distances were within the tolerance, as were bearings and great circles' latitudes. So were the crossings of about 27,000 pairs, and none was missed.
+- **Odd floats:** about 520,000 requests for legs, crossings, headings, progress and plans. Their places were from 5e-324 to 0.1 degrees off a pole, the equator, the 180th meridian, each other or each other's opposites. None panicked, and no leg refused its own length, measured backward and kept in nautical miles.
+- **Known answers:** 60,000 routes that go out and back, 60,000 legs whose ends tie, 120,000 legs split in two, 60,000 overlaps and 30,000 legs that touch.
+- **One change at a time:** 2,400 whole-minute requests with limits from 30 m to 930 m, on legs that start within 80 degrees of the equator. Each was also reversed, mirrored both ways, moved 137 degrees east and given a tenth more limit. Only the larger limit ever changed whether there was a plan, and it never lost one. The slowest took 1.6 s. Of 1,200 more legs that cross the equator at a shallow angle, the slowest took 0.3 s.
+- **Plans at the extremes:** about 39,000 of both kinds, leaning toward ends that are as little as 1e-14 degrees from a pole, or are barely not opposite, and limits near a quarter of the circumference. None strayed past its limit or had a turn to spare.
