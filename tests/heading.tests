@@ -17,6 +17,33 @@ test "the heading turns at each waypoint, and along a great circle" {
   expect heading(route, km(89.999999)) == 90.0 and heading(route, km(149.999999)) == 0.0
 }
 
+fn kept_in_miles(run: Length) -> Length { Length.from_nautical_miles(run.nautical_miles()) }
+fn kept_in_kilometers(run: Length) -> Length { km(run.kilometers()) }
+fn moved(run: Length, meters: F64) -> Length { Length.from_meters(run.meters + meters) }
+
+test "a turn's run gives the new heading after it's been kept in other units" {
+  route = rhumbs(Sphere.earth(), [(20.0, 0.0), (20.0, 10.0), (0.0, 10.0)])
+  turn = route.runs()[1]
+  expect heading(route, turn) == 180.0 and heading(route, kept_in_miles(turn)) == 180.0
+  expect heading(route, moved(turn, -1e-6)) == 90.0
+
+  longer = rhumbs(Sphere.earth(), [(2.0, 0.0), (2.0, 37.0), (-18.0, 37.0)])
+  expect heading(longer, kept_in_kilometers(longer.runs()[1])) == 180.0
+}
+
+test "so does each run of a plan across the Atlantic" {
+  plan = great_circles(Sphere.earth(), [(49.7, -6.5), (40.5, -69.4)])
+    .steering_plan_in_whole_minutes(Length.from_nautical_miles(5.0))
+  for run in plan.runs() {
+    expect plan.heading_after(kept_in_miles(run)) == plan.heading_after(run)
+  }
+}
+
+test "a leg that's shorter than the allowance keeps its own heading" {
+  route = rhumbs(Sphere.earth(), [(0.0, 0.0), (0.0, 1.0), (1.5e-12, 1.0), (1.5e-12, 2.0)])
+  expect headings_at_waypoints(route) == [90.0, 0.0, 90.0, 90.0]
+}
+
 test "a heading is refused for the same distances as a point" {
   route = route_a()
   expect heading(route, Length.from_meters(route.length().meters + 2e-9)) == 90.0
