@@ -2,7 +2,9 @@ import random
 import sphere { Bearing, Leg, Length, Position, Route, Sphere }
 import vectors { vec3 }
 import ./model { rounding, unit_sphere }
-import ./passages { any_route, great_circles, km, rhumbs, route_a, route_b, small_sphere }
+import ./passages {
+  any_route, any_sphere, great_circles, km, rhumbs, route_a, route_b, small_sphere,
+}
 import ./places
 import ./route as exact
 
@@ -19,6 +21,7 @@ test "the heading turns at each waypoint, and along a great circle" {
 
 fn kept_in_miles(run: Length) -> Length { Length.from_nautical_miles(run.nautical_miles()) }
 fn kept_in_kilometers(run: Length) -> Length { km(run.kilometers()) }
+fn in_every_unit(run: Length) -> List<Length> { [run, kept_in_miles(run), kept_in_kilometers(run)] }
 fn moved(run: Length, meters: F64) -> Length { Length.from_meters(run.meters + meters) }
 
 test "a turn's run gives the new heading after it's been kept in other units" {
@@ -116,14 +119,41 @@ test "the heading along any great circle is the way that it's going" (seed: u32)
   }
 }
 
-test "the heading at any waypoint is that of the first leg from it to have one" (seed: u32) {
+test "any waypoint's run, in any unit, gives the first heading from it" (seed: u32) {
   var rng = random.new(seed)
   for _ in 0..50 {
-    route = any_route(edit rng)
-    for at, run in route.runs() {
-      expected = bearing_from_waypoint(route, at)
-      expect (route.heading_after(run) catch :same_place { none }) == expected
+    globe = any_sphere(edit rng)
+    for route in [any_route(edit rng), any_route(edit rng, globe)] {
+      for at, run in route.runs() {
+        expected = bearing_from_waypoint(route, at)
+        for kept in in_every_unit(run) {
+          expect (route.heading_after(kept) catch :same_place { none }) == expected
+        }
+      }
     }
+  }
+}
+
+test "any distance takes the nearest turn if it's short of it within the allowance" (seed: u32) {
+  var rng = random.new(seed)
+
+  // Steps to the east and to the north in turn, most of which are about as long as the allowance.
+  var corners: List<(F64, F64)> = [(0.0, 0.0)]
+  for at in 0..1 + rng.below(6) {
+    ((north, east), step) = (corners[at], if rng.chance(0.2) { 1.0 } else { 1e-11 * rng.float() })
+    corners.push(if at % 2 == 0 { (north, east + step) } else { (north + step, east) })
+  }
+
+  route = rhumbs(unit_sphere(), corners)
+  (runs, allowance) = (route.runs(), model.tolerance * F64(route.legs().size))
+  for _ in 0..50 {
+    meters = runs[rng.below(runs.size)].meters - 2.0 * allowance * rng.float()
+    if meters < 0.0 { continue }
+    passed = runs.find_last_where(run => run.meters <= meters) else panic("runs start at 0")
+    short_by = (runs.get(passed + 1) else runs[passed]).meters - meters
+    has_turned = 0.0 < short_by <= allowance and short_by <= meters - runs[passed].meters
+    expect (route.heading_after(Length.from_meters(meters)) catch :same_place { none })
+      == bearing_from_waypoint(route, if has_turned { passed + 1 } else { passed })
   }
 }
 

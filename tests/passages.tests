@@ -39,6 +39,10 @@ pub fn positions(coordinates: [(F64, F64)]) -> List<Position> {
   coordinates.map(((north, east)) => Position(north, east))
 }
 
+pub fn any_sphere(edit rng: Rng) -> Sphere {
+  Sphere(Length.from_meters((1.0 + rng.float()) * 10.0.powi(rng.below(606) - 300)))
+}
+
 // Up to six legs of both kinds. Its waypoints often repeat, straight away or later.
 pub fn any_route(edit rng: Rng, globe: Sphere = unit_sphere()) -> Route {
   var visited: List<Position> = [places.any_place(edit rng)], stages = List<Stage>()

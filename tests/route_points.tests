@@ -1,9 +1,9 @@
 // Points along a route, and distances at its end.
 
-import random { Rng }
+import random
 import sphere { Leg, Length, Position, Route, Sphere, Stage }
 import ./model { rounding, unit_sphere }
-import ./passages { any_route, great_circles, positions, route_a }
+import ./passages { any_route, any_sphere, great_circles, positions, route_a }
 
 fn past_the_end(route: Route, meters: F64) -> Length {
   Length.from_meters(route.length().meters + meters)
@@ -94,10 +94,6 @@ test "any route's points are where a walk along its legs ends up" (seed: u32) {
         <= route.highest_latitude().degrees
     }
   }
-}
-
-fn any_sphere(edit rng: Rng) -> Sphere {
-  Sphere(Length.from_meters((1.0 + rng.float()) * 10.0.powi(rng.below(606) - 300)))
 }
 
 test "any waypoint's run gives a waypoint that has that run, unchanged" (seed: u32) {
