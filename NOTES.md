@@ -17,10 +17,11 @@
 11. A route keeps a leg's promises about dividing, the nearest point, latitudes and reaching its end. Those are rules 2, 3, 6, 8 and 9, with the tolerance past the end taken once for each leg.
 12. Every turn that a whole-minute plan adds is at whole minutes of latitude and longitude.
 13. My own waypoints come back unchanged.
+14. A waypoint's run gives me the heading that I leave it on, whichever of the package's units I kept it in.
 
 ## Other rules
 - A radius must be over 0, and small enough that its circumference is a finite float.
-- On a sphere whose radius is under about 1e-306 m, a float has so few digits that rounding can put a leg's own length past its end by more than the tolerance. There rule 9 outranks rule 8, and the distance is refused.
+- On a sphere whose radius is under about 1e-306 m, a float has so few digits that rounding can put a leg's own length past its end by more than the tolerance. There rule 9 outranks rule 8, and the distance is refused. Nor can rule 14 hold there, since a run may come back from other units as another waypoint's.
 - Legs that only touch meet at the end that touches, which is returned unchanged.
 - Only points where the leg stops getting nearer can tie for nearest. The points beside one don't, however little farther they are. But if the rate of getting nearer is within the tolerance of 0 at both ends, the ends tie. That happens if the leg circles the bystander, or is very short and almost does.
 - A nearly opposite leg follows its ends exactly as the floats give them, so a change in an end's last digit can move its middle a long way.

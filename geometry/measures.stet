@@ -129,6 +129,13 @@ pub fn Length.from_nautical_miles(miles: F64) -> Length fails OutOfRange {
 pub fn Length.kilometers(self) -> F64 { @meters / meters_per_kilometer }
 pub fn Length.nautical_miles(self) -> F64 { @meters / meters_per_nautical_mile }
 
+// Whether this length gives the other, when it's taken out in some unit and made a length again.
+internal fn Length.may_come_back_as(self, other: Length) -> Bool {
+  [1.0, meters_per_kilometer, meters_per_nautical_mile].any(
+    unit => @meters / unit * unit == other.meters
+  )
+}
+
 fn within_one_turn(degrees: F64) -> F64 {
   wrapped = degrees.floor_mod(360.0)
   if not (0.0 <= wrapped < 360.0) { panic("a finite angle's remainder is less than a turn") }

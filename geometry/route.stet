@@ -121,11 +121,30 @@ pub fn Route.point_after(self, distance: Length) -> Position fails OutOfRange {
 }
 
 // The heading after covering a distance along the route. At a waypoint, it's that of the leg that
-// the waypoint belongs to. It fails with `:same_place` if the route goes nowhere.
+// the waypoint belongs to, and so it is just short of one, by up to 1e-12 degrees of arc for each
+// leg. It fails with `:same_place` if the route goes nowhere.
 pub fn Route.heading_after(self, distance: Length) -> Bearing fails OutOfRange | NoSingleAnswer {
   claim (fails OutOfRange.past_the_end(_)) == @is_overshot_by(distance)
 
-  spot = @spot_after(distance)
+  waypoint = @nearest_run(distance)
+
+  // A run can come back from other units too long, as well as too short. Beside a pole, a last
+  // digit is enough to swing a great circle's heading.
+  if waypoint.may_come_back_as(distance) { return @heading_at(waypoint) }
+
+  is_turning = 0.0 <= waypoint.meters - distance.meters <= @allowance()
+  @heading_at(if is_turning { waypoint } else { distance })
+}
+
+// The waypoint's run that's nearest to a distance. A tie goes to the later one.
+fn Route.nearest_run(self, distance: Length) -> Length fails OutOfRange {
+  leg = @spot_after(distance).leg
+  (start, end) = (@runs[leg], @runs[leg + 1])
+  if distance.meters - start.meters < end.meters - distance.meters { start } else { end }
+}
+
+fn Route.heading_at(self, distance: Length) -> Bearing fails NoSingleAnswer {
+  spot = spot_among(@runs, distance.meters, run => run.meters)
   owner = @owner_of(spot)
 
   // If another leg owns the spot, the spot is at that leg's nearer end.
@@ -292,9 +311,11 @@ fn Route.run_of(self, spot: Spot) -> F64 {
   if spot.fraction == 1.0 { end } else { min(start + spot.fraction * (end - start), end) }
 }
 
+// How many meters a distance may be off by rounding alone.
+fn Route.allowance(self) -> F64 { @radius.length_of(tolerance).meters * F64(@legs.size) }
+
 fn Route.spot_after(self, distance: Length) -> Spot fails OutOfRange {
-  allowance = @radius.length_of(tolerance).meters * F64(@legs.size)
-  if distance.meters - @length().meters > allowance { fail :past_the_end(distance.meters) }
+  if distance.meters - @length().meters > @allowance() { fail :past_the_end(distance.meters) }
   spot_among(@runs, distance.meters, run => run.meters)
 }
 

@@ -42,6 +42,14 @@ test "so does each run of a plan across the Atlantic" {
   }
 }
 
+test "so does a run that's small enough to lose several digits in them" {
+  globe = Sphere(Length.from_meters(1.4e-298))
+  route = great_circles(globe, [(90.0 - 4e-12, 0.0), (90.0 - 1e-12, 0.0), (80.0, 100.0)])
+  for run in in_every_unit(route.runs()[1]) {
+    expect route.heading_after(run) == bearing_from_waypoint(route, 1)
+  }
+}
+
 test "a leg that's shorter than the allowance keeps its own heading" {
   route = rhumbs(Sphere.earth(), [(0.0, 0.0), (0.0, 1.0), (1.5e-12, 1.0), (1.5e-12, 2.0)])
   expect headings_at_waypoints(route) == [90.0, 0.0, 90.0, 90.0]
@@ -87,7 +95,10 @@ test "every way into a pole or out of it is due north or due south" {
   route = each(great_circles(small_sphere(), turn), rhumbs(small_sphere(), turn))
   expect headings_at_waypoints(route) == [inward, outward, inward, inward]
   expect [45.0, 135.0].map(run => heading(route, km(run))) == [inward, outward]
-  expect heading(route, Length.from_meters(route.runs()[1].meters.nextafter(0.0))) == inward
+
+  // The route's allowance is 3e-9 m.
+  expect [-3.1e-9, -2.9e-9].map(meters => heading(route, moved(route.runs()[1], meters)))
+    == [inward, outward]
 }
 
 test "a great circle over a pole leaves it on the far side's heading" {
@@ -110,8 +121,11 @@ test "the heading along any great circle is the way that it's going" (seed: u32)
     run = Length.from_meters(rng.float() * route.length().meters)
     bearing = route.heading_after(run) catch :same_place { continue }
 
+    // Just short of the end, the heading is the end's.
+    is_at_end = route.length().meters - run.meters <= min(model.tolerance, run.meters)
+    here = model.vector(if is_at_end { to } else { route.point_after(run) })
+
     // Rounding a point moves north by more, the nearer the point is to a pole.
-    here = model.vector(route.point_after(run))
     east = vec3(-here.y, here.x, 0.0)
     angle = bearing.degrees.to_radians()
     given = east.scale(angle.sin()) + here.cross(east).scale(angle.cos())
