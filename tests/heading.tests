@@ -113,6 +113,26 @@ test "a great circle over a pole leaves it on the far side's heading" {
   }
 }
 
+test "a ship at a pole gets the heading that the route leaves it on" {
+  (side, inward, outward) = each((1.0, 0.0, 180.0), (-1.0, 180.0, 0.0))
+  route = great_circles(Sphere.earth(), [(side * 71.0, 0.0), (side * 86.0, 180.0)])
+  at_pole = route.progress(Position(side * 90.0, 0.0)).run
+  for run in in_every_unit(at_pole) { expect heading(route, run) == outward }
+  expect heading(route, moved(at_pole, -1e-3)) == inward
+}
+
+test "a great circle that ends at a pole doesn't leave it" {
+  route = great_circles(Sphere.earth(), [(71.0, 0.0), (90.0, 0.0)])
+  expect heading(route, moved(route.length(), each(-1e-6, -1e-7, 0.0, 1e-7))) == 0.0
+}
+
+test "a great circle passes over a pole that it only misses by rounding" {
+  (start, end, expected) = each((0.1, -179.9, 180.0), (0.8, -179.2, 180.0), (0.0, 179.999999, 90.0))
+  route = great_circles(Sphere.earth(), [(10.0, start), (10.0, end)])
+  halfway = Length.from_meters(route.length().meters / 2.0)
+  expect route.heading_after(halfway).degrees.round_to(4) == expected
+}
+
 test "the heading along any great circle is the way that it's going" (seed: u32) {
   var rng = random.new(seed)
   for _ in 0..20 {
