@@ -133,6 +133,55 @@ test "a great circle passes over a pole that it only misses by rounding" {
   expect route.heading_after(halfway).degrees.round_to(4) == expected
 }
 
+test "a waypoint that's within the allowance of a pole keeps its own heading" {
+  hair = each(2e-14, 5e-13, 1.5e-12)
+  before = great_circles(Sphere.earth(), [(-80.0, 90.0), (90.0 - hair, 0.0), (80.0, 180.0)])
+  for run in in_every_unit(before.runs()[1]) { expect heading(before, run) == 0.0 }
+  expect heading(before, moved(before.runs()[1], 2e-7)) == 180.0
+
+  after = great_circles(Sphere.earth(), [(-80.0, 0.0), (90.0 - hair, 180.0), (80.0, -100.0)])
+  for run in in_every_unit(after.runs()[1]) { expect heading(after, run) == 100.0 }
+}
+
+test "so does a pole that's within the allowance of a waypoint" {
+  (beside, beyond) = each((0.0, 180.0), (180.0, -100.0))
+  route = great_circles(Sphere.earth(), [(-80.0, 0.0), (90.0 - 1.5e-12, beside), (80.0, beyond)])
+  at_pole = route.progress(Position(90.0, 0.0)).run
+  for run in in_every_unit(at_pole) { expect heading(route, run) == 180.0 }
+}
+
+test "any route leaves a pole due south or north, if it passes within the tolerance" (seed: u32) {
+  var rng = random.new(seed)
+  for _ in 0..20 {
+    (side, outward) = if rng.chance(0.5) { (1.0, 180.0) } else { (-1.0, 0.0) }
+    pole = Position(side * 90.0, 0.0)
+    from = Position(side * (1.0 + 88.0 * rng.float()), 360.0 * rng.float())
+    across = from.longitude.degrees + 180.0 + 2e-11 * (rng.float() - 0.5).powi(3)
+    to = Position(side * (1.0 + 88.0 * rng.float()), across)
+
+    // Legs along the equator add to the run and to the allowance.
+    lead_in = List.filled_by(rng.below(4), _ => Position(0.0, 100.0 * rng.float()))
+    points = lead_in + [from, to]
+    globe = any_sphere(edit rng)
+    route = globe.route(points[0], points[1..].map(point => :great_circle(point)))
+    allowance = globe.radius().meters * model.tolerance * F64(route.legs().size)
+    at_pole = route.progress(pole).run
+
+    miss = exact.Route(from, to).angle_to(model.vector(pole))
+    if miss < model.tolerance - rounding {
+      nearby = moved(at_pole, 1.8 * allowance * (rng.float() - 0.5))
+      for run in in_every_unit(at_pole) + [nearby] {
+        expect route.heading_after(run).degrees == outward
+      }
+    } else if miss > model.tolerance + rounding {
+      expect heading(route, at_pole).floor_mod(180.0).is_near(90.0, 30.0)
+    }
+
+    // Short of the allowance, it's still closing in.
+    expect side * heading(route, moved(at_pole, -1.1 * allowance)).to_radians().cos() > 0.0
+  }
+}
+
 test "the heading along any great circle is the way that it's going" (seed: u32) {
   var rng = random.new(seed)
   for _ in 0..20 {
