@@ -17,7 +17,7 @@
 11. A route keeps a leg's promises about dividing, the nearest point, latitudes and reaching its end. Those are rules 2, 3, 6, 8 and 9, with the tolerance past the end taken once for each leg.
 12. Every turn that a whole-minute plan adds is at whole minutes of latitude and longitude.
 13. My own waypoints come back unchanged.
-14. A waypoint's run gives me the heading that I leave it on, whichever of the package's units I kept it in.
+14. A waypoint's run gives me the heading that I leave it on, whichever of the package's units I kept it in. So does the run of a pole that I pass over.
 
 ## Other rules
 - A radius must be over 0, and small enough that its circumference is a finite float.
@@ -31,7 +31,8 @@
 - A route refuses a fraction, a distance or a number of parts with a leg's own failures, so their messages say "leg".
 - A leg goes somewhere if it has a bearing, so its ends are more than the tolerance apart. Waypoints that are joined by legs that don't are one point of the route.
 - If a ship's nearest point is within the tolerance of a waypoint, or the route's rate of getting nearer at that waypoint is within the tolerance of 0, the waypoint is given in its place.
-- Where a great circle passes over a pole, its heading at the pole is the one that it leaves on.
+- A distance that's within the allowance of a pole's run, and short of a waypoint's run by no more than that, gets the heading of the nearer one. A waypoint's own run, in any unit, always gets the waypoint's.
+- A leg that goes nowhere passes over no pole, and nor does one that's nearest to the pole at an end.
 - A steering plan counts a pole as on a leg if it's within the tolerance, and may turn there.
 - A steering plan has no turn to spare, but another choice of waypoints may have fewer.
 - A whole-minute plan's turns are within a minute of arc of their great-circle leg. Each is abreast of the leg, and not behind its start or past its end, and they come in order along it.

@@ -96,6 +96,7 @@ If a limit is too tight for any turns at whole minutes, `steering_plan_in_whole_
 - A waypoint's run gives that waypoint unchanged, unless another has the same run.
 - A waypoint belongs to the next leg that goes somewhere, or else to the last one that does, or else to the first leg. That leg gives its heading, and is the one that `progress` names.
 - A waypoint's run gives its heading, even after it's been kept in other units. So does a distance that's short of the run by no more than the route's allowance, which is 1e-12 degrees of arc for each leg, unless it's nearer to an earlier waypoint's run.
+- A great-circle leg passes over a pole if it comes within 1e-12 degrees of it between its ends. At the pole's run, or within the allowance either side of it, the heading is the one that the route leaves on: 180° at the North Pole, and 0° at the South. A waypoint's own run still gives that waypoint's heading.
 - Only points where the route stops getting nearer can tie. A waypoint that joins legs is one point, even if it's repeated straight away. A place that the route leaves and comes back to is two.
 - A plan keeps the route's waypoints and rhumb legs. The waypoints that it adds lie on the great-circle legs, in order. It adds none where one rhumb leg would stay within 99% of the limit, and leaving one out would stray more than that, or leave no single rhumb leg.
 - A whole-minute plan is the same, except that the waypoints it adds are within a minute of arc of their legs, and needn't be on them. Each of their coordinates is the float that's nearest to a whole number of sixtieths of a degree, and a pole counts. The route's own waypoints are never rounded. The plan's legs, runs, headings, length and progress all come from the waypoints that it gives.

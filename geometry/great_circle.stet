@@ -50,8 +50,6 @@ pub GreatCircleLeg is Leg {
     // A leg that starts or ends at a pole holds one heading.
     if fraction == 1.0 or @to.is_pole() { return @final_bearing() }
     if fraction == 0.0 or @from.is_pole() { return @initial_bearing() }
-    here = @point(fraction)
-    if here.is_pole() { return @bearing_of(away_from_pole(here)) }
 
     // These are the heading's eastward and northward parts, each times the cosine of the latitude.
     (sin_from, cos_from) = sin_cos(@from.latitude.degrees)
@@ -107,6 +105,15 @@ internal fn GreatCircleLeg.beside(self, fraction: Fraction, offset: F64) -> Posi
   (aside, ahead) = sin_cos(offset)
   level = @departure.scale(ahead * sine) + vec2(-@departure.y, @departure.x).scale(aside)
   View { level, up: ahead * cosine }.target(observer: @from)
+}
+
+// Where the leg passes within the tolerance of a pole between its ends, and the heading on leaving
+// that pole.
+internal fn GreatCircleLeg.over_pole(self) -> (Fraction, Bearing)? {
+  peak = (try @turning_latitude()).degrees
+  if 90.0 - peak.abs() > tolerance or not @goes_somewhere() { return none }
+  pole = Position.computed(90.0.copysign(peak), 0.0)
+  (nearest.choose(self, pole).fraction, Bearing.toward(away_from_pole(pole)))
 }
 
 // The heading on leaving `from`. Every way out of a pole is due south or due north.

@@ -22,11 +22,16 @@ pub type Route {
   arcs: List<F64>,
   // The index of the leg that each waypoint belongs to.
   owners: List<Size>,
+  // The poles that its great circles pass over, in order.
+  poles: List<PolePassed>,
 }
   claim @legs.size >= 1 and @waypoints.size == @legs.size + 1
   claim @runs.size == @waypoints.size and @arcs.size == @waypoints.size
   claim @owners.size == @waypoints.size and every owner in @owners { owner < @legs.size }
   claim every at, leg in @legs { identical(@waypoints[at + 1], leg.to()) }
+
+// A pole's run in meters, and the heading that the route leaves it on.
+data PolePassed { run: F64, heading: Bearing }
 
 pub fn through(start: Position, stages: [Stage], radius: Radius) -> Route
     fails OutOfRange | NoSingleLeg {
@@ -74,7 +79,21 @@ fn joining(start: Position, take legs: List<RouteLeg>, radius: Radius) -> Route 
 
   runs = arcs.map(arc => radius.length_of_many_turns(arc))
   owners = owners_of_waypoints(legs)
-  Route { radius, legs, waypoints, runs, arcs, owners }
+  poles = poles_passed(legs, runs)
+  Route { radius, legs, waypoints, runs, arcs, owners, poles }
+}
+
+fn poles_passed(legs: [RouteLeg], runs: [Length]) -> List<PolePassed> {
+  require runs.size == legs.size + 1
+
+  var poles = List<PolePassed>()
+  for index, leg in legs {
+    :great_circle(course) = leg else continue
+    (fraction, heading) = course.over_pole() else continue
+    poles.push(PolePassed { run: run_of(runs, Spot { leg: index, fraction }), heading })
+  }
+
+  poles
 }
 
 // A waypoint belongs to the next leg that goes somewhere, or else to the last one that does, or
@@ -122,7 +141,8 @@ pub fn Route.point_after(self, distance: Length) -> Position fails OutOfRange {
 
 // The heading after covering a distance along the route. At a waypoint, it's that of the leg that
 // the waypoint belongs to, and so it is just short of one, by up to 1e-12 degrees of arc for each
-// leg. It fails with `:same_place` if the route goes nowhere.
+// leg. That near to either side of a pole that a great circle passes over, it's the heading on
+// leaving the pole. It fails with `:same_place` if the route goes nowhere.
 pub fn Route.heading_after(self, distance: Length) -> Bearing fails OutOfRange | NoSingleAnswer {
   claim (fails OutOfRange.past_the_end(_)) == @is_overshot_by(distance)
 
@@ -132,8 +152,19 @@ pub fn Route.heading_after(self, distance: Length) -> Bearing fails OutOfRange |
   // digit is enough to swing a great circle's heading.
   if waypoint.may_come_back_as(distance) { return @heading_at(waypoint) }
 
-  is_turning = 0.0 <= waypoint.meters - distance.meters <= @allowance()
+  short_by = waypoint.meters - distance.meters
+  is_turning = 0.0 <= short_by <= @allowance()
+  if @nearest_pole(distance) is some(pole) {
+    gap = (pole.run - distance.meters).abs()
+    if gap <= @allowance() and not (is_turning and short_by <= gap) { return pole.heading }
+  }
+
   @heading_at(if is_turning { waypoint } else { distance })
+}
+
+fn Route.nearest_pole(self, distance: Length) -> PolePassed? {
+  passed = @poles.partition_point(pole => pole.run <= distance.meters)
+  @poles[max(passed - 1, 0)..].first_items(2).min_by(pole => (pole.run - distance.meters).abs())
 }
 
 // The waypoint's run that's nearest to a distance. A tie goes to the later one.
@@ -186,7 +217,7 @@ pub fn Route.divide(self, parts: Int) -> List<Position> fails OutOfRange {
 // points are equally near, it fails with `:equally_near_on_route` and the first of them.
 pub fn Route.progress(self, ship: Position) -> Progress fails NoSingleAnswer {
   (stop, is_tied) = progress.choose(@legs, ship)
-  run = @run_of(stop.spot)
+  run = run_of(@runs, stop.spot)
   found = Progress {
     position: stop.position,
     leg: @owner_of(stop.spot),
@@ -302,10 +333,10 @@ fn Route.owner_of(self, spot: Spot) -> Size {
 }
 
 // A spot's run, in meters.
-fn Route.run_of(self, spot: Spot) -> F64 {
-  require spot.leg < @legs.size
+fn run_of(runs: [Length], spot: Spot) -> F64 {
+  require spot.leg < runs.size - 1
 
-  (start, end) = (@runs[spot.leg].meters, @runs[spot.leg + 1].meters)
+  (start, end) = (runs[spot.leg].meters, runs[spot.leg + 1].meters)
 
   // Rounding mustn't change a waypoint's run, or carry a point past the next waypoint.
   if spot.fraction == 1.0 { end } else { min(start + spot.fraction * (end - start), end) }

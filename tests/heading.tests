@@ -189,6 +189,7 @@ test "the heading along any great circle is the way that it's going" (seed: u32)
     route = unit_sphere().route(from, [:great_circle(to)]) catch _ { continue }
     run = Length.from_meters(rng.float() * route.length().meters)
     bearing = route.heading_after(run) catch :same_place { continue }
+    if is_leaving_pole(route, run, bearing) { continue }
 
     // Just short of the end, the heading is the end's.
     is_at_end = route.length().meters - run.meters <= min(model.tolerance, run.meters)
@@ -200,6 +201,15 @@ test "the heading along any great circle is the way that it's going" (seed: u32)
     given = east.scale(angle.sin()) + here.cross(east).scale(angle.cos())
     expect (given - exact.Route(from, to).heading(here).scale(east.length())).length() <= rounding
   }
+}
+
+// Whether a one-leg route is within the allowance of a pole that it passes over, and heads away.
+fn is_leaving_pole(route: Route, run: Length, bearing: Bearing) -> Bool {
+  pole = Position(if bearing.degrees == 180.0 { 90.0 } else { -90.0 }, 0.0)
+  (course, slack) = (exact.Route(route.from(), route.to()), model.tolerance + rounding)
+  bearing.degrees.floor_mod(180.0) == 0.0
+    and course.angle_to(model.vector(pole)) <= slack
+    and course.run_to(pole).is_near(run.meters, slack)
 }
 
 test "any waypoint's run, in any unit, gives the first heading from it" (seed: u32) {
