@@ -118,6 +118,24 @@ test "a shallow crossing of the equator may have to turn in the middle of it" {
   expect plan.waypoints().map(point => point.latitude.degrees) == [-0.010785, 0.0, 0.00824]
 }
 
+test "a long leg that's almost due south has a plan, if a meridian lies near enough" {
+  expect plan_on_earth((89.0, 48.25), (-75.0, 48.2825), Length.from_meters(277.8)) succeeds
+}
+
+test "such a leg is refused if no turns keep to the limit" {
+  (from, to, meters) = each(
+    ((52.0, -29.9855), (-77.0, -29.9665), 160.0),
+    (
+      (-89.77223754514814, -179.99992624418402),
+      (89.77223629520017, 7.375849903235077e-05),
+      27.756730060056235,
+    ),
+    ((85.0, 10.002), (-55.0, -170.004), 60.0),
+  )
+
+  expect plan_on_earth(from, to, Length.from_meters(meters)) fails NoWholeMinutePlan { leg: 0 }
+}
+
 test "a minute is the same angle on a sphere of any size" {
   radius = each(1e-300, 1.0, 1e300)
   globe = Sphere(Length.from_meters(radius))

@@ -1,0 +1,47 @@
+// Fails if a leg takes more than a few seconds to be planned in whole minutes, or to be refused.
+// It's a script because a test's clock is simulated.
+
+import sphere { Length, NoWholeMinutePlan, Position, Sphere }
+
+const patience = 3s
+
+// A great circle's ends in degrees north and east, and a limit in meters.
+data Request { from: (F64, F64), to: (F64, F64), limit: F64 }
+
+const reported = [
+  Request { from: (52.0, -29.9855), to: (-77.0, -29.9665), limit: 160.0 },
+  Request { from: (89.0, 48.25), to: (-75.0, 48.2825), limit: 277.8 },
+  Request { from: (79.0, 10.012), to: (-52.0, -169.983), limit: 185.2 },
+  Request { from: (85.0, 10.002), to: (-55.0, -170.004), limit: 60.0 },
+  Request {
+    from: (89.98166385892382, -107.67792542251675),
+    to: (-89.98166389691505, 72.32206607487926),
+    limit: 190.1,
+  },
+  Request {
+    from: (-89.77223754514814, -179.99992624418402),
+    to: (89.77223629520017, 7.375849903235077e-05),
+    limit: 27.756730060056235,
+  },
+]
+
+fn main() {
+  for request in reported { _ = has_plan_in_time(request) }
+}
+
+data TooSlow { request: Request, took: Duration }
+
+fn has_plan_in_time(request: Request) -> Bool {
+  (from, to) = (Position(request.from.0, request.from.1), Position(request.to.0, request.to.1))
+  route = Sphere.earth().route(from, [:great_circle(to)])
+  started = Clock.monotonic()
+  plan = route.steering_plan_in_whole_minutes(
+    Length.from_meters(request.limit)
+  ) catch NoWholeMinutePlan(_) {
+    none
+  }
+
+  took = Clock.monotonic() - started
+  if took > patience { fail TooSlow { request, took } }
+  plan is not none
+}
