@@ -1,6 +1,7 @@
 // Fails if a leg takes more than a few seconds to be planned in whole minutes, or to be refused.
 // It's a script because a test's clock is simulated.
 
+import random { Rng }
 import sphere { Length, NoWholeMinutePlan, Position, Sphere }
 
 const patience = 3s
@@ -26,7 +27,31 @@ const reported = [
 ]
 
 fn main() {
+  var rng = random.new(1)
+  for _ in 0..24 {
+    (from, to) = long_leg(edit rng)
+
+    // The search is longest where a limit only just has a plan, or only just hasn't.
+    var refused = 1.0, planned = 1852.0
+    for _ in 0..10 {
+      limit = (refused + planned) / 2.0
+      if has_plan_in_time(Request { from, to, limit }) { planned = limit } else { refused = limit }
+    }
+  }
+
   for request in reported { _ = has_plan_in_time(request) }
+}
+
+// Ends whose great circle has many whole minutes beside it, because it's close to a meridian or to
+// the equator, or passes a pole.
+fn long_leg(edit rng: Rng) -> ((F64, F64), (F64, F64)) {
+  (east, drift) = (rng.float(), 0.05 * rng.float())
+  (north, south) = (90.0 - 40.0 * rng.float().powi(4), 40.0 * rng.float().powi(4) - 90.0)
+  match rng.below(4) {
+    0 => ((drift, east), (-0.05 * rng.float(), 179.0))
+    1 => ((north, east), (south / 2.0, east + 180.0 + drift))
+    else => ((north, east), (south, east + drift))
+  }
 }
 
 data TooSlow { request: Request, took: Duration }
