@@ -22,3 +22,8 @@ pub fn sin_cos(degrees: F64) -> (F64, F64) {
 pub fn sin(degrees: F64) -> F64 { sin_cos(degrees).0 }
 pub fn cos(degrees: F64) -> F64 { sin_cos(degrees).1 }
 pub fn atan2(y: F64, x: F64) -> F64 { y.atan2(x).to_degrees() }
+
+// A number that no angle has as its cosine gives the angle that comes closest.
+pub fn acos(cosine: F64) -> F64 {
+  if cosine >= 1.0 { 0.0 } else if cosine > -1.0 { cosine.acos().to_degrees() } else { 180.0 }
+}

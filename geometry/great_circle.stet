@@ -76,12 +76,16 @@ pub GreatCircleLeg is Leg {
 
   fn dip_between_ends(self, bystander: Position) -> Fraction? {
     if @closing_rate(0.0, bystander) <= 0.0 or @closing_rate(1.0, bystander) >= 0.0 { return none }
-    seen = View.of(bystander, observer: @from)
 
     // The rates put the dip before the end, but rounding can put its arc just past it.
-    abreast = min(atan2(@departure.dot(seen.level), seen.up), @arc)
-    share(abreast, @arc)
+    share(min(@arc_to_abreast(bystander), @arc), @arc)
   }
+}
+
+// How many degrees past `from` the leg's whole circle is nearest to a place, from -180 to 180.
+internal fn GreatCircleLeg.arc_to_abreast(self, place: Position) -> F64 {
+  seen = View.of(place, observer: @from)
+  atan2(@departure.dot(seen.level), seen.up)
 }
 
 // The point that's some degrees past `from`, on the whole circle that the leg is a part of.

@@ -1,6 +1,6 @@
 // Places beside a great-circle leg whose latitudes and longitudes are whole minutes.
 
-import ./degrees { sin, sin_cos }
+import ./degrees { acos, sin, sin_cos }
 import ./great_circle { GreatCircleLeg }
 import ./leg { Leg, Mark }
 import ./position { Position }
@@ -82,8 +82,7 @@ pub fn marks_beside(course: GreatCircleLeg, reach: F64) -> List<Mark> {
 fn gap(left: Position, north: Int, offset: F64) -> F64 {
   (sin_left, cos_left) = sin_cos(left.latitude.degrees)
   (sine, cosine) = sin_cos(F64(north) / minutes_per_degree)
-  cos_gap = (sin(offset) - sine * sin_left) / (cosine * cos_left)
-  if cos_gap >= 1.0 { 0.0 } else if cos_gap > -1.0 { cos_gap.acos().to_degrees() } else { 180.0 }
+  acos((sin(offset) - sine * sin_left) / (cosine * cos_left))
 }
 
 // A stretch of a parallel. Its latitude is in minutes, and its longitudes in unwrapped degrees.

@@ -98,7 +98,7 @@ fn RhumbLeg.side_of_dip(self, fraction: Fraction, bystander: Position) -> F64 {
 
 // The fractions just before and after a value stops being over 0. It has to start over 0 and end
 // under it.
-fn around_sign_change(value_at: fn(Fraction) -> F64) -> (Fraction, Fraction) {
+pub fn around_sign_change(value_at: fn(Fraction) -> F64) -> (Fraction, Fraction) {
   var before: Fraction = 0.0, after: Fraction = 1.0
   for _ in 0..float_precision_bits {
     middle: Fraction = (before + after) / 2.0
