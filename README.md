@@ -90,7 +90,7 @@ A number that makes no sense, such as a latitude of 91, a NaN or a fraction over
 
 If a route's leg has no single answer, `route` fails with `NoSingleLeg`, which has the first such `leg` and its `reason`. Legs are counted from 0.
 
-If a limit is too tight for any turns at whole minutes, `steering_plan_in_whole_minutes` fails with `NoWholeMinutePlan`, which has the first such `leg`. It never strays past the limit, or leaves a turn unrounded, to give you a plan. A limit of a nautical mile on Earth, or that same angle on another sphere, is enough for any route. A tighter one gets a plan if the legs come near enough to whole minutes, or need no turns.
+If a limit is too tight for any turns at whole minutes, `steering_plan_in_whole_minutes` fails with `NoWholeMinutePlan`, which has the first such `leg`. It never strays past the limit, or leaves a turn unrounded, to give you a plan. A limit of a nautical mile on Earth, or that same angle on another sphere, is enough for any route. A tighter one gets a plan if the legs come near enough to whole minutes, or need no turns. Any one leg is planned or refused within a few seconds, whatever the limit.
 
 ## Routes and plans
 - A waypoint's run gives that waypoint unchanged, unless another has the same run.

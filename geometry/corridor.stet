@@ -49,6 +49,43 @@ pub fn Corridor.new(course: GreatCircleLeg, width: F64) -> Corridor {
   }
 }
 
+// A way from the first of some marks to the last, in order, as the indexes of those that it stops
+// at, including both. Each leg is in sight and `fits`, and goes as far as it can, unless there's no
+// way on from there.
+//
+// A mark is only tried from the first stop that sees it, and `fits` is only asked about a leg that
+// leads somewhere new. So the slow work grows with the number of marks, and not with its square.
+pub fn Corridor.way_through(self, marks: [Mark], fits: fn(Mark, Mark) -> Bool) -> List<Size>? {
+  require marks.size >= 2
+
+  var unseen = List.filled_by(marks.size, index => Stop { index, point: @point_of(marks[index]) })
+
+  // The stops that are still to try, farthest last, each with how much of the way leads to it.
+  var pending: List<(Stop, Size)> = [(unseen.remove(0), 0)], way = List<Size>()
+  while pending.pop() is some((here, depth)) {
+    way.truncate(depth)
+    sight = @sight_from(here.point)
+    ahead = unseen.partition_point(stop => stop.index < here.index)
+    is_last = here.index == marks.size - 1
+    if not is_last and not unseen[ahead..].any(stop => sight.has(stop.point)) { continue }
+
+    if way.last() is some(before) and not fits(marks[before], marks[here.index]) {
+      unseen.insert(ahead, here)
+      continue
+    }
+
+    way.push(here.index)
+    if is_last { return way }
+    for stop in unseen.split_off(ahead) {
+      if sight.has(stop.point) { pending.push((stop, way.size)) } else { unseen.push(stop) }
+    }
+  }
+
+  none
+}
+
+data Stop { index: Size, point: Point }
+
 // A place in the strip, and the angle at which it's abreast. A pole's y is infinite.
 data Point { angle: F64, at: Vec2<F64> }
 

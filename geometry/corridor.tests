@@ -48,6 +48,16 @@ fn expect_seen_if_it_fits(course: GreatCircleLeg, from: Mark, to: Mark) {
   if 0.9999 * width > max(offset, 5e-6) { expect not sees(course, 0.9999 * width, from, to) }
 }
 
+fn expect_sight(course: GreatCircleLeg, from: Mark, to: Mark) {
+  gap = from.position.longitude_gap(to.position)
+  if gap * course.from().longitude_gap(course.to()).sign() < -90.0 {
+    // The leg goes around the other side of a pole.
+    expect not sees(course, 90.0, from, to)
+  } else {
+    expect_seen_if_it_fits(course, from, to)
+  }
+}
+
 test "one mark sees another just when the rhumb leg between them is in the strip" (seed: u32) {
   var rng = random.new(seed)
   for _ in 0..50 {
@@ -61,14 +71,20 @@ test "one mark sees another just when the rhumb leg between them is in the strip
       Mark { fraction, position: course.beside(fraction, reach * (2.0 * rng.float() - 1.0)) }
     }) else panic("two marks")
 
-    gap = from.position.longitude_gap(to.position)
-    if gap * course.from().longitude_gap(course.to()).sign() < -90.0 {
-      // The leg goes around the other side of a pole.
-      expect not sees(course, 90.0, from, to)
-    } else {
-      expect_seen_if_it_fits(course, from, to)
-    }
+    expect_sight(course, from, to)
   }
+}
+
+test "a wall that doubles back hides nothing beyond the pole" {
+  course = great_circle.between(Position(29.5, 28.2), Position(0.0, -160.2), unit_radius())
+  from = Mark { fraction: 0.24, position: course.point(0.24) }
+  expect_sight(course, from, Mark { fraction: 1.0, position: course.to() })
+}
+
+test "no mark sees another around the other side of a pole" {
+  course = great_circle.between(Position(-45.0, 0.0), Position(54.0, 179.9997), unit_radius())
+  from = Mark { fraction: 0.0, position: course.from() }
+  expect_sight(course, from, Mark { fraction: 1.0, position: Position(54.0, -179.9999) })
 }
 
 test "a pole in the strip sees along meridians, and is seen along them" {
@@ -86,4 +102,21 @@ test "a strip that covers the sphere hides nothing" {
   (start, end) = (Mark { fraction: 0.0, position: from }, Mark { fraction: 1.0, position: to })
   course = great_circle.between(from, to, unit_radius())
   expect sees(course, each(90.0, 1e300, F64.infinity()), start, end)
+}
+
+test "a way goes as far as it can, and backs out of dead ends and legs that don't fit" {
+  course = great_circle.between(Position(0.0, 0.0), Position(0.0, 5.0), unit_radius())
+  marks = course.divide(5).map(position => {
+    Mark { fraction: position.longitude.degrees.round() / 5.0, position }
+  })
+
+  // Every mark sees every other, and only these legs fit.
+  (legs, expected): (List<(F64, F64)>, List<Size>?) = each(
+    ([(0.0, 0.2), (0.0, 0.6), (0.2, 1.0), (0.6, 1.0)], [0, 3, 5]),
+    ([(0.0, 0.2), (0.0, 0.8), (0.2, 0.6), (0.6, 1.0)], [0, 1, 3, 5]),
+    ([(0.0, 0.6), (0.6, 0.2), (0.2, 1.0)], none),
+  )
+
+  fitting = Corridor(course, 1.0).way_through(marks, (a, b) => legs.has((a.fraction, b.fraction)))
+  expect fitting == expected
 }

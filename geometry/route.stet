@@ -239,7 +239,7 @@ pub fn Route.steering_plan(self, limit: Length) -> Route fails OutOfRange {
     every leg in result.legs { leg is :rhumb(_) }
   }
 
-  leeway = steering.leeway(limit, @radius)
+  leeway = steering.leeway(limit, @radius, :on_course)
   var legs = List<RouteLeg>()
   for leg in @legs {
     match leg {
@@ -278,7 +278,7 @@ pub fn Route.steering_plan_in_whole_minutes(self, limit: Length) -> Route
     every waypoint in @waypoints { result.has_waypoint(waypoint) }
   }
 
-  leeway = steering.leeway(limit, @radius)
+  leeway = steering.leeway(limit, @radius, :whole_minutes)
   var legs = List<RouteLeg>()
 
   // The index of the last of the plan's legs for each of the route's.

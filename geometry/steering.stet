@@ -1,5 +1,6 @@
 // Rhumb legs that stay near a great-circle leg.
 
+import ./corridor { Corridor }
 import ./degrees { tolerance }
 import ./great_circle { GreatCircleLeg }
 import ./leg { Fraction, Leg, Mark }
@@ -13,9 +14,21 @@ import ./rhumb { RhumbLeg }
 // The least limit, as a share of the radius.
 const least_limit = 1e-7
 
-// How much of the limit a rhumb leg may use. The rest is for rounding, and even at the least limit
-// it's thousands of times the tolerance.
-const usable_share = 0.999
+// Where a plan may turn, and how much of the limit a rhumb leg may use. The rest is for rounding,
+// and even at the least limit it's thousands of times the tolerance.
+pub table Turns | usable_share: F64 {
+  on_course     | 0.999
+  whole_minutes | 0.9995
+}
+
+// A whole-minute plan looks for turns and for legs within these shares of its leeway, which both
+// come to over the 99.9% of the limit that's promised. The gaps keep rounding from putting a turn
+// outside the corridor, or from showing the search thousands of legs that then don't fit.
+const turn_share = 0.9996
+const sight_share = 0.9998
+
+// How many degrees a turn may be from its course: a minute, less a little for rounding.
+const farthest_turn = 0.999 / minutes_per_degree
 
 // The search for a leg's end stops when it's known to this share of the leg's length.
 const search_precision = 0.001
@@ -23,17 +36,14 @@ const search_precision = 0.001
 const poles = [Position.computed(90.0, 0.0), Position.computed(-90.0, 0.0)]
 
 // How many degrees of arc a plan's legs may stray.
-pub fn leeway(limit: Length, radius: Radius) -> F64 fails OutOfRange {
+pub fn leeway(limit: Length, radius: Radius, turns: Turns) -> F64 fails OutOfRange {
   // On the smallest spheres, the least limit rounds to 0.
   if limit.meters == 0.0 or limit.meters < least_limit * radius.length.meters {
     fail :limit(limit.meters)
   }
 
-  usable_share * (limit.meters / radius.length.meters).to_degrees()
+  turns.usable_share * (limit.meters / radius.length.meters).to_degrees()
 }
-
-// Where a plan may turn.
-type Turns = on_course | whole_minutes
 
 // The rhumb legs that have been chosen so far for a great-circle leg.
 type Plan { course: GreatCircleLeg, leeway: F64, turns: Turns, legs: List<RhumbLeg>, reached: Mark }
@@ -56,7 +66,7 @@ pub fn legs_along(course: GreatCircleLeg, leeway: F64) -> List<RhumbLeg> {
 }
 
 // As `legs_along`, but the legs meet at whole minutes, within a minute of the course. There are
-// none if no such legs stay near enough.
+// none only if no such legs stay within `turn_share` of the leeway.
 pub fn whole_minute_legs_along(course: GreatCircleLeg, leeway: F64) -> List<RhumbLeg>? {
   claim if result is some(legs) {
     every leg in legs {
@@ -78,15 +88,15 @@ pub fn whole_minute_legs_along(course: GreatCircleLeg, leeway: F64) -> List<Rhum
   var plan = Plan { course, leeway, turns: :whole_minutes, legs: [], reached: start }
   if plan.fitting_leg(course.from(), course.to()) is some(whole) { return [whole] }
 
-  reach = min(leeway, usable_share / minutes_per_degree)
+  reach = min(turn_share * leeway, farthest_turn)
   marks = minutes.marks_beside(course, reach)
   for pole in poles_near(course, reach) {
     proof minutes.pole_is_whole(pole.position)
-    if not plan.extend_through(marks, pole, reach) { return none }
+    if not plan.extend_through(marks, pole) { return none }
   }
 
   end = Mark { fraction: 1.0, position: course.to() }
-  if plan.extend_through(marks, end, reach) { plan.legs } else { none }
+  if plan.extend_through(marks, end) { plan.legs } else { none }
 }
 
 // The poles that are on the course, or are abreast of it and within `reach` degrees.
@@ -159,7 +169,7 @@ fn Plan.longest_leg_short_of(self, goal: Mark) -> (RhumbLeg, Mark) {
 }
 
 // Extends the plan to a goal by way of some of the marks, and says whether it could.
-fn Plan.extend_through(edit self, marks: [Mark], goal: Mark, reach: F64) -> Bool {
+fn Plan.extend_through(edit self, marks: [Mark], goal: Mark) -> Bool {
   proved require @has_whole_turns() and @may_stop_at(goal.position)
   proved require every mark in marks { is_at_whole_minutes(mark.position) }
 
@@ -170,15 +180,18 @@ fn Plan.extend_through(edit self, marks: [Mark], goal: Mark, reach: F64) -> Bool
   }
 
   between = marks.filter(mark => @reached.fraction <= mark.fraction <= goal.fraction)
-  way = @way_through([@reached] + between + [goal], reach) else return false
-  for at, step in way {
-    invariant at == 0
-      or (@legs.size >= 1 and identical(@legs[@legs.size - 1].to(), way[at - 1].leg.to()))
-
-    @add(step.leg, step.end)
-  }
-
+  stops = [@reached] + between + [goal]
+  way = Corridor(@course, sight_share * @leeway)
+      .way_through(stops, (from, to) => @fitting_leg(from.position, to.position) is not none)
+    else return false
+  for at in way[1..way.size - 1] { @go_to(stops[at]) }
+  @go_to(goal)
   true
+}
+
+fn Plan.go_to(edit self, end: Mark) {
+  leg = @fitting_leg(@reached.position, end.position) else panic("each leg of a way fits")
+  @add(leg, end)
 }
 
 spec fn Plan.has_whole_turns(self) -> Bool {
@@ -187,91 +200,6 @@ spec fn Plan.has_whole_turns(self) -> Bool {
 
 spec fn Plan.may_stop_at(self, place: Position) -> Bool {
   is_at_whole_minutes(place) or identical(place, @course.to())
-}
-
-// A leg between two of a list's marks, and the index of the one that it starts from.
-data Step { start: Size, leg: RhumbLeg, end: Mark }
-
-// Legs that fit, from the first of some marks to the last. Each goes as far as it can, unless
-// there's no way on from there.
-fn Plan.way_through(self, take marks: List<Mark>, reach: F64) -> List<Step>? {
-  require marks.size >= 2
-  proved require every at in 1..marks.size { @may_stop_at(marks[at].position) }
-
-  spec goal = (old marks)[(old marks).size - 1].position
-
-  claim if result is some(way) {
-    every step in way {
-      stays_near(@course, step.leg, @leeway, @turns) and @may_stop_at(step.leg.to())
-    }
-  }
-
-  claim if result is some(way) {
-    way.size >= 1 and identical(way[way.size - 1].leg.to(), goal)
-  }
-
-  // The next leg starts from the mark at `at`, and ends short of the one at `horizon`.
-  var way = List<Step>(), at: Size = 0, horizon = @horizon(marks, 0, reach)
-  while at < marks.size - 1 {
-    invariant identical(marks[marks.size - 1].position, goal)
-    invariant every index in 1..marks.size { @may_stop_at(marks[index].position) }
-
-    invariant every index in 1..way.size { way[index - 1].start < way[index].start }
-    invariant way.size == 0 or way[way.size - 1].start < at
-    invariant if at == marks.size - 1 {
-      way.size >= 1 and identical(way[way.size - 1].leg.to(), goal)
-    }
-
-    if @longest_leg_among(marks[..horizon], at) is some((leg, end)) {
-      way.push(Step { start: at, leg, end: marks[end] })
-      at = end
-      horizon = @horizon(marks, at, reach)
-    } else {
-      // This mark is a dead end, so drop it, and try a shorter leg than the one that led here.
-      step = try way.pop()
-      _ = marks.remove(at)
-      horizon = at
-      at = step.start
-    }
-  }
-
-  way
-}
-
-// The leg from one mark to the farthest that it can get to, and that mark's index.
-fn Plan.longest_leg_among(self, marks: [Mark], at: Size) -> (RhumbLeg, Size)? {
-  claim if result is some((leg, end)) {
-    at < end < marks.size
-      and identical(leg.to(), marks[end].position)
-      and stays_near(@course, leg, @leeway, @turns)
-  }
-
-  for end in reverse at + 1..marks.size {
-    if @fitting_leg(marks[at].position, marks[end].position) is some(leg) { return (leg, end) }
-  }
-
-  none
-}
-
-// The index from which no mark can be reached by one leg from the mark at `at`.
-fn Plan.horizon(self, marks: [Mark], at: Size, reach: F64) -> Size {
-  require at < marks.size
-
-  claim at < result <= marks.size
-
-  from = marks[at].position
-  at + 1 + marks[at + 1..].partition_point(mark => not @is_cut_off(from, mark.fraction, reach))
-}
-
-// Whether even a leg that ends `reach` degrees to one side of a point of the course strays too far
-// to the other side. Rhumb legs from one place don't cross, so a leg to a later mark would too.
-fn Plan.is_cut_off(self, from: Position, fraction: Fraction, reach: F64) -> Bool {
-  (left, right) = @course.ends_of_axis()
-  [(reach, right), (-reach, left)].any(((offset, side)) => {
-    edge = @course.beside(fraction, offset)
-    leg = rhumb.between(from, edge, @course.radius()) catch _ { return false }
-    stray_toward(side, leg) > @leeway
-  })
 }
 
 // The rhumb leg between two waypoints, if there's a single one and it stays near enough.

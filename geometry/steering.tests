@@ -76,5 +76,9 @@ test "a plan in whole minutes is refused just when trying every turn finds none"
   // One leg is never enough, and most of these limits are close to the tightest that has a plan.
   whole = stray(course, rhumb.between(from, to, unit_radius()))
   leeway = min(whole, 0.4 / 60.0) * (0.1 + 0.89 * rng.float())
-  expect (whole_minute_legs_along(course, leeway) is not none) == has_a_plan(course, leeway)
+  if whole_minute_legs_along(course, leeway) is none {
+    expect not has_a_plan(course, turn_share * leeway)
+  } else {
+    expect has_a_plan(course, leeway)
+  }
 }
