@@ -136,6 +136,19 @@ test "such a leg is refused if no turns keep to the limit" {
   expect plan_on_earth(from, to, Length.from_meters(meters)) fails NoWholeMinutePlan { leg: 0 }
 }
 
+test "a leg that comes near a pole has a plan, if some turns keep to the limit" {
+  (from, to, meters) = each(
+    ((85.0, 10.002), (-55.0, -170.004), 100.0),
+    ((89.999, 0.0), (-42.0, 20.011), 185.2),
+    ((89.999, 0.0), (-46.0, 40.013), 150.0),
+    ((-89.99, -73.414), (0.0, -75.3745), 50.0),
+    ((79.0, 10.012), (-52.0, -169.983), 185.2),
+    ((89.98166385892382, -107.67792542251675), (-89.98166389691505, 72.32206607487926), 190.1),
+  )
+
+  expect plan_on_earth(from, to, Length.from_meters(meters)) succeeds
+}
+
 test "a minute is the same angle on a sphere of any size" {
   radius = each(1e-300, 1.0, 1e300)
   globe = Sphere(Length.from_meters(radius))
