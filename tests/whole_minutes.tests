@@ -1,7 +1,7 @@
 // Steering plans whose turns are at whole minutes.
 
 import math { tau }
-import random
+import random { Rng }
 import sphere { Leg, Length, NoWholeMinutePlan, OutOfRange, Position, Route, Sphere }
 import ./model { rounding, unit_sphere }
 import ./passages { any_route, great_circles, positions }
@@ -208,6 +208,44 @@ test "so does any plan over or beside a pole, down to the least limit" (seed: u3
   far = Position(180.0 * rng.float() - 90.0, across)
   expect_plan(from, far, any_limit(edit rng, least: 1e-7))
   expect_plan(far, from, any_limit(edit rng, least: 1e-7))
+}
+
+// Waypoints that run down a meridian at whole minutes, from beside a pole or from beyond it. Their
+// ends are a little off that meridian.
+fn any_way_from_pole(edit rng: Rng) -> List<Position> {
+  (side, meridian) = (if rng.chance(0.5) { 1.0 } else { -1.0 }, F64(rng.below(21_600)) / 60.0)
+  off = (rng.float() - 0.5) / 60.0
+  start = if rng.chance(0.5) {
+    Position(side * (90.0 - 0.002 * rng.float()), 360.0 * rng.float())
+  } else {
+    Position(side * (90.0 - 20.0 * rng.float()), meridian + 180.0 + off * rng.float())
+  }
+
+  turn = Position(side * F64(5399 - rng.below(4)) / 60.0, meridian)
+  end = Position(side * (60.0 - 125.0 * rng.float()), meridian + off)
+  pole = Position(side * 90.0, 0.0)
+  way: List<Position> = if exact.Route(start, end).run_to(pole) > 0.0 {
+    [start, pole, turn, end]
+  } else {
+    [start, turn, end]
+  }
+
+  if rng.chance(0.5) { way } else { way.reversed() }
+}
+
+test "a leg is never refused a limit that some turns keep within 99.9% of" (seed: u32) {
+  var rng = random.new(seed)
+  way = any_way_from_pole(edit rng)
+  course = exact.Route(way[0], way[way.size - 1])
+  var farthest = 1e-7
+  for at in 1..way.size {
+    farthest = max(farthest, stray(course, unit_sphere().rhumb(way[at - 1], way[at])))
+  }
+
+  for spare in [0.0, rng.float()] {
+    limit = Length.from_meters((1.0 + spare) * farthest / 0.999)
+    expect checked_plan(unit_sphere(), course.from, course.to, limit) succeeds
+  }
 }
 
 test "every leg between extreme places has a plan" {
