@@ -18,6 +18,7 @@
 12. Every turn that a whole-minute plan adds is at whole minutes of latitude and longitude.
 13. My own waypoints come back unchanged.
 14. A waypoint's run gives me the heading that I leave it on, whichever of the package's units I kept it in. So does the run of a pole that I pass over.
+15. A whole-minute plan is only refused if no turns at whole minutes keep within 99.9% of my limit.
 
 ## Other rules
 - A radius must be over 0, and small enough that its circumference is a finite float.
@@ -36,7 +37,7 @@
 - A steering plan counts a pole as on a leg if it's within the tolerance, and may turn there.
 - A steering plan has no turn to spare, but another choice of waypoints may have fewer.
 - A whole-minute plan's turns are within a minute of arc of their great-circle leg. Each is abreast of the leg, and not behind its start or past its end, and they come in order along it.
-- A whole-minute plan is only refused for a leg that no such turns can steer within 99.9% of the limit. The rest of the limit is kept for rounding.
+- Rule 15 is about such turns. If the best of them stray between 99.9% of the limit and all of it, the leg may get either a plan or a refusal.
 - A whole-minute plan turns at a pole that a leg passes within both a minute and the limit, unless it can do without that turn.
 - The owner has settled these readings of the spec:
   - The highest latitude is the farthest north, and not the farthest from the equator.

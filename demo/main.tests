@@ -20,16 +20,16 @@ test "the demo compares two routes across the Pacific, and follows a plan in who
     A passage of 4529 nautical miles, steered in 4536 nautical miles
       From 35°24′N 139°42′E, steer 160.7° for 45 nautical miles
       From 34°42′N 140°00′E, steer 59.2° for 903 nautical miles
-      From 42°24′N 156°33′E, steer 70.6° for 781 nautical miles
-      From 46°43′N 173°47′E, steer 83.0° for 689 nautical miles
-      From 48°07′N 169°23′W, steer 95.9° for 723 nautical miles
-      From 46°53′N 151°39′W, steer 108.7° for 778 nautical miles
-      From 42°44′N 134°20′W, steer 118.7° for 617 nautical miles
+      From 42°24′N 156°33′E, steer 70.6° for 782 nautical miles
+      From 46°43′N 173°48′E, steer 83.3° for 725 nautical miles
+      From 48°07′N 168°29′W, steer 96.5° for 723 nautical miles
+      From 46°45′N 150°48′W, steer 109.3° for 783 nautical miles
+      From 42°27′N 133°30′W, steer 119.0° for 577 nautical miles
     At 40°N 150°E, on leg 2 of 7, heading 59.2°
-      28 nautical miles off, with 3917 nautical miles to go
-    At 47.5°N 170°W, on leg 4 of 7, heading 83.0°
-      34 nautical miles off, with 2148 nautical miles to go
-    At 37.8°N 122.5°W, on leg 7 of 7, heading 118.7°
+      28 nautical miles off, with 3918 nautical miles to go
+    At 47.5°N 170°W, on leg 4 of 7, heading 83.3°
+      30 nautical miles off, with 2147 nautical miles to go
+    At 37.8°N 122.5°W, on leg 7 of 7, heading 119.0°
       0 nautical miles off, with 0 nautical miles to go
     """
 }

@@ -2,9 +2,8 @@
 
 import ./degrees { acos, sin, sin_cos }
 import ./great_circle { GreatCircleLeg }
-import ./leg { Leg, Mark }
+import ./leg { Leg, Mark, share }
 import ./position { Position }
-import ./view { arc_between }
 
 pub const minutes_per_degree = 60.0
 
@@ -39,16 +38,10 @@ pub proof fn pole_is_whole(pole: Position) {
 
 // Places at whole minutes that are abreast of the course and within `reach` degrees of it, in the
 // order that it passes them. The poles are left out.
-//
-// Where the course nears a parallel, thousands of them can lie in a row along it, so only each
-// row's ends are given. The course bends the same way on both sides of a row, so a plan can use the
-// ends if it can use the rest. That isn't so where it crosses the equator, so that row is given
-// whole.
 pub fn marks_beside(course: GreatCircleLeg, reach: F64) -> List<Mark> {
   claim every mark in result { is_at_whole_minutes(mark.position) }
 
   left = course.ends_of_axis().0
-  (start, end) = (course.from().latitude.degrees, course.to().latitude.degrees)
   lowest = minutes_from(course.lowest_latitude().degrees - reach)
   highest = minutes_up_to(course.highest_latitude().degrees + reach)
 
@@ -56,22 +49,15 @@ pub fn marks_beside(course: GreatCircleLeg, reach: F64) -> List<Mark> {
   for north in max(lowest, 1 - right_angle)..min(highest + 1, right_angle) {
     // The circle heads south to the west of its left axis, and north as far to the east of it.
     (axis, near, far) = (left.longitude.degrees, gap(left, north, reach), gap(left, north, -reach))
-    rows = [
-      Row {
-        north,
-        west: axis - far,
-        east: axis - near,
-        is_whole: north == 0 and start > 0.0 > end,
-      },
-      Row {
-        north,
-        west: axis + near,
-        east: axis + far,
-        is_whole: north == 0 and start < 0.0 < end,
-      },
-    ]
-
-    for row in rows { marks.append(row.marks(course, reach)) }
+    for (west_end, east_end) in [(axis - far, axis - near), (axis + near, axis + far)] {
+      for east in minutes_from(west_end)..=minutes_up_to(east_end) {
+        position = place_at(north, east)
+        along = course.arc_to_abreast(position)
+        if 0.0 < along < course.arc() {
+          marks.push(Mark { fraction: share(along, course.arc()), position })
+        }
+      }
+    }
   }
 
   marks.sorted_by(mark => mark.fraction)
@@ -83,36 +69,6 @@ fn gap(left: Position, north: Int, offset: F64) -> F64 {
   (sin_left, cos_left) = sin_cos(left.latitude.degrees)
   (sine, cosine) = sin_cos(F64(north) / minutes_per_degree)
   acos((sin(offset) - sine * sin_left) / (cosine * cos_left))
-}
-
-// A stretch of a parallel. Its latitude is in minutes, and its longitudes in unwrapped degrees.
-data Row { north: Int, west: F64, east: F64, is_whole: Bool }
-
-// The row's first and last marks, or all of them if it's to be given whole.
-fn Row.marks(self, course: GreatCircleLeg, reach: F64) -> List<Mark> {
-  claim every mark in result { is_at_whole_minutes(mark.position) }
-
-  var marks = List<Mark>(), first: Int = minutes_from(@west)
-  last = minutes_up_to(@east)
-  while first <= last and (marks.is_empty() or @is_whole) {
-    if mark_at(course, reach, place_at(@north, first)) is some(mark) { marks.push(mark) }
-    first += 1
-  }
-
-  for east in reverse first..last + 1 {
-    if mark_at(course, reach, place_at(@north, east)) is some(mark) { return marks + [mark] }
-  }
-
-  marks
-}
-
-fn mark_at(course: GreatCircleLeg, reach: F64, position: Position) -> Mark? {
-  fraction = try course.dip_between_ends(position)
-  if arc_between(course.point(fraction), position) <= reach {
-    Mark { fraction, position }
-  } else {
-    none
-  }
 }
 
 fn place_at(north: Int, east: Minutes) -> Position {

@@ -6,20 +6,16 @@ fn course_between(from: Position, to: Position) -> GreatCircleLeg {
   great_circle.between(from, to, Radius(Length.from_meters(1.0)))
 }
 
-test "a row along a parallel gives its ends, and none that's behind the start or past the end" {
-  course = course_between(Position(0.004, 0.01), Position(0.004, 0.975))
-
-  // The course is farthest north at 29.55 minutes east, which cuts the row in two.
-  expect marks_beside(course, 0.005).map(mark => mark.position)
-    == [1.0, 29.0, 30.0, 58.0].map(east => Position(0.0, east / 60.0))
-  expect marks_beside(course, 0.003).is_empty()
-}
-
-test "the row where the course crosses the equator is given whole" {
+test "a row along a parallel gives all but those that are behind the start or past the end" {
   north = each(-0.004, 0.004)
-  course = course_between(Position(north, 0.01), Position(-north, 0.975))
+  course = course_between(Position(north, 0.01), Position(each(north, -north), 0.975))
   expect marks_beside(course, 0.005).map(mark => mark.position)
     == List.filled_by(58, at => Position(0.0, F64(at + 1) / 60.0))
+}
+
+test "a row that's out of reach gives none" {
+  expect marks_beside(course_between(Position(0.004, 0.01), Position(0.004, 0.975)), 0.003)
+    .is_empty()
 }
 
 test "marks come in the course's order, and wrap at the 180th meridian" {
@@ -33,7 +29,7 @@ test "marks come in the course's order, and wrap at the 180th meridian" {
   ]
 }
 
-test "any short course has the ends of each row that trying every place finds" (seed: u32) {
+test "any short course has just the marks that trying every place finds" (seed: u32) {
   var rng = random.new(seed)
   (north, east) = (rng.below(10_000) - 5000, rng.below(21_600))
   from = Position((F64(north) + rng.float()) / 60.0, (F64(east) + rng.float()) / 60.0)
@@ -51,6 +47,6 @@ test "any short course has the ends of each row that trying every place finds" (
     found =
       marks.map(mark => mark.position).filter(place => place.latitude.degrees == F64(row) / 60.0)
     expect found.all(place => places.has(place))
-    expect places.is_empty() or (found.has(places[0]) and found.has(places[places.size - 1]))
+    expect places.all(place => found.has(place))
   }
 }
