@@ -49,47 +49,10 @@ pub fn Corridor.new(course: GreatCircleLeg, width: F64) -> Corridor {
   }
 }
 
-// A way from the first of some marks to the last, in order, as the indexes of those that it stops
-// at, including both. Each leg is in sight and `fits`, and goes as far as it can, unless there's no
-// way on from there.
-//
-// A mark is only tried from the first stop that sees it, and `fits` is only asked about a leg that
-// leads somewhere new. So the slow work grows with the number of marks, and not with its square.
-pub fn Corridor.way_through(self, marks: [Mark], fits: fn(Mark, Mark) -> Bool) -> List<Size>? {
-  require marks.size >= 2
-
-  var unseen = List.filled_by(marks.size, index => Stop { index, point: @point_of(marks[index]) })
-
-  // The stops that are still to try, farthest last, each with how much of the way leads to it.
-  var pending: List<(Stop, Size)> = [(unseen.remove(0), 0)], way = List<Size>()
-  while pending.pop() is some((here, depth)) {
-    way.truncate(depth)
-    sight = @sight_from(here.point)
-    ahead = unseen.partition_point(stop => stop.index < here.index)
-    is_last = here.index == marks.size - 1
-    if not is_last and not unseen[ahead..].any(stop => sight.has(stop.point)) { continue }
-
-    if way.last() is some(before) and not fits(marks[before], marks[here.index]) {
-      unseen.insert(ahead, here)
-      continue
-    }
-
-    way.push(here.index)
-    if is_last { return way }
-    for stop in unseen.split_off(ahead) {
-      if sight.has(stop.point) { pending.push((stop, way.size)) } else { unseen.push(stop) }
-    }
-  }
-
-  none
-}
-
-data Stop { index: Size, point: Point }
-
 // A place in the strip, and the angle at which it's abreast. A pole's y is infinite.
-data Point { angle: F64, at: Vec2<F64> }
+pub data Point { angle: F64, at: Vec2<F64> }
 
-fn Corridor.point_of(self, mark: Mark) -> Point {
+pub fn Corridor.point_of(self, mark: Mark) -> Point {
   angle = @start + mark.fraction * @arc
   longitude = @eastward * (mark.position.longitude.degrees - @top_longitude)
 
@@ -118,18 +81,23 @@ fn Tangent.hides(self, target: Point) -> Bool {
 }
 
 // What can be seen from a point, looking ahead. Each edge is where a wall turns out of its sight.
-data Sight { from: Point, edges: List<Tangent> }
+pub type Sight { from: Point, edges: List<Tangent> }
 
-fn Sight.has(self, target: Point) -> Bool {
+pub fn Sight.has(self, target: Point) -> Bool {
   // Over half a turn, a rhumb leg would go around the other side of a pole. A plan needs no such
   // leg: either the pole is too far from the course, or the plan can turn at it.
   not @edges.any(edge => edge.hides(target)) and (target.at.x - @from.at.x).abs() < pi
 }
 
+// Whether one edge hides all of some points, and so everything that's between them.
+pub fn Sight.hides_all(self, corners: [Point]) -> Bool {
+  @edges.any(edge => corners.all(corner => edge.hides(corner)))
+}
+
 // A wall only hides anything where it bulges into the strip. The northern one does so once between
 // each two tops of the circle, and the southern one between each two bottoms. So a bulge starts at
 // each half turn, and lasts for up to a whole one.
-fn Corridor.sight_from(self, from: Point) -> Sight {
+pub fn Corridor.sight_from(self, from: Point) -> Sight {
   half_turns = (from.angle / 180.0).floor()
   edges = [-1.0, 0.0, 1.0].filter_map(later => @edge_of_bulge(half_turns + later, from))
   Sight { from, edges }

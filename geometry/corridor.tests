@@ -103,20 +103,3 @@ test "a strip that covers the sphere hides nothing" {
   course = great_circle.between(from, to, unit_radius())
   expect sees(course, each(90.0, 1e300, F64.infinity()), start, end)
 }
-
-test "a way goes as far as it can, and backs out of dead ends and legs that don't fit" {
-  course = great_circle.between(Position(0.0, 0.0), Position(0.0, 5.0), unit_radius())
-  marks = course.divide(5).map(position => {
-    Mark { fraction: position.longitude.degrees.round() / 5.0, position }
-  })
-
-  // Every mark sees every other, and only these legs fit.
-  (legs, expected): (List<(F64, F64)>, List<Size>?) = each(
-    ([(0.0, 0.2), (0.0, 0.6), (0.2, 1.0), (0.6, 1.0)], [0, 3, 5]),
-    ([(0.0, 0.2), (0.0, 0.8), (0.2, 0.6), (0.6, 1.0)], [0, 1, 3, 5]),
-    ([(0.0, 0.6), (0.6, 0.2), (0.2, 1.0)], none),
-  )
-
-  fitting = Corridor(course, 1.0).way_through(marks, (a, b) => legs.has((a.fraction, b.fraction)))
-  expect fitting == expected
-}

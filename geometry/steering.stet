@@ -10,6 +10,7 @@ import ./nearest
 import ./position { Position }
 import ./radius { Radius }
 import ./rhumb { RhumbLeg }
+import ./way
 
 // The least limit, as a share of the radius.
 const least_limit = 1e-7
@@ -181,10 +182,11 @@ fn Plan.extend_through(edit self, marks: [Mark], goal: Mark) -> Bool {
 
   between = marks.filter(mark => @reached.fraction <= mark.fraction <= goal.fraction)
   stops = [@reached] + between + [goal]
-  way = Corridor(@course, sight_share * @leeway)
-      .way_through(stops, (from, to) => @fitting_leg(from.position, to.position) is not none)
-    else return false
-  for at in way[1..way.size - 1] { @go_to(stops[at]) }
+  chosen = way.through(Corridor(@course, sight_share * @leeway), stops, (from, to) => {
+    @fitting_leg(from.position, to.position) is not none
+  }) else return false
+
+  for at in chosen[1..chosen.size - 1] { @go_to(stops[at]) }
   @go_to(goal)
   true
 }

@@ -9,7 +9,14 @@ const patience = 3s
 // A great circle's ends in degrees north and east, and a limit in meters.
 data Request { from: (F64, F64), to: (F64, F64), limit: F64 }
 
-const reported = [
+// Each of these has been slow.
+const known = [
+  Request { from: (-63.4657, 111.10265), to: (-24.3506, -68.882215), limit: 686.0 },
+  Request {
+    from: (89.24664500570876, -124.8067342786598),
+    to: (-89.24664466934618, 55.19326602289047),
+    limit: 865.9,
+  },
   Request { from: (52.0, -29.9855), to: (-77.0, -29.9665), limit: 160.0 },
   Request { from: (89.0, 48.25), to: (-75.0, 48.2825), limit: 277.8 },
   Request { from: (79.0, 10.012), to: (-52.0, -169.983), limit: 185.2 },
@@ -39,7 +46,7 @@ fn main() {
     }
   }
 
-  for request in reported { _ = has_plan_in_time(request) }
+  for request in known { _ = has_plan_in_time(request) }
 }
 
 // Ends whose great circle has many whole minutes beside it, because it's close to a meridian or to
