@@ -101,6 +101,8 @@ fn RhumbLeg.side_of_dip(self, fraction: Fraction, bystander: Position) -> F64 {
 pub fn around_sign_change(value_at: fn(Fraction) -> F64) -> (Fraction, Fraction) {
   var before: Fraction = 0.0, after: Fraction = 1.0
   for _ in 0..float_precision_bits {
+    invariant 0.0 <= before <= 1.0 and 0.0 <= after <= 1.0
+
     middle: Fraction = (before + after) / 2.0
     if value_at(middle) > 0.0 { before = middle } else { after = middle }
   }

@@ -181,17 +181,26 @@ fn Plan.extend_through(edit self, marks: [Mark], goal: Mark) -> Bool {
   }
 
   between = marks.filter(mark => @reached.fraction <= mark.fraction <= goal.fraction)
-  stops = [@reached] + between + [goal]
-  chosen = way.through(Corridor(@course, sight_share * @leeway), stops, (from, to) => {
+  corridor = Corridor(@course, sight_share * @leeway)
+  turns = way.turns_between(@reached, goal, between, corridor, (from, to) => {
     @fitting_leg(from.position, to.position) is not none
   }) else return false
 
-  for at in chosen[1..chosen.size - 1] { @go_to(stops[at]) }
+  for at in turns {
+    @go_to(between.get(at) else panic("a turn is one of the marks"))
+  }
+
   @go_to(goal)
   true
 }
 
 fn Plan.go_to(edit self, end: Mark) {
+  proved require @has_whole_turns() and @may_stop_at(end.position)
+
+  claim identical(@course, old @course) and identical(@leeway, old @leeway) and @turns == old @turns
+  claim @has_whole_turns()
+  claim @legs.size >= 1 and identical(@legs[@legs.size - 1].to(), end.position)
+
   leg = @fitting_leg(@reached.position, end.position) else panic("each leg of a way fits")
   @add(leg, end)
 }

@@ -8,35 +8,41 @@ import ./leg { Mark }
 // A course can have over 50,000 marks, which makes about as many batches as there are marks in one.
 const batch_size = 256
 
-// A way from the first of some marks to the last, in order, as the indexes of those that it stops
-// at, including both. Each leg is in sight and `fits`, and goes as far as it can, unless there's no
-// way on from there.
+// The indexes of the marks at which a way from the start to the goal turns, in order. Each leg is
+// in sight and `fits`, and goes as far as it can, unless there's no way on from there.
 //
 // A mark is only tried from the first stop that sees it, and `fits` is only asked about a leg that
 // leads somewhere new. So the slow work grows with the number of marks, and not with its square.
-pub fn through(corridor: Corridor, marks: [Mark], fits: fn(Mark, Mark) -> Bool) -> List<Size>? {
-  require marks.size >= 2
-
-  stops =
-    List.filled_by(marks.size, index => Stop { index, point: corridor.point_of(marks[index]) })
-  var unseen = stops[1..].chunks(batch_size).map(chunk => Batch(chunk))
+pub fn turns_between(
+  start: Mark,
+  goal: Mark,
+  marks: [Mark],
+  corridor: Corridor,
+  fits: fn(Mark, Mark) -> Bool,
+) -> List<Int>? {
+  var stops = List.filled_by(marks.size, index => Stop(index, marks[index], corridor))
+  stops.push(Stop(marks.size, goal, corridor))
+  var unseen = stops.chunks(batch_size).map(chunk => Batch(chunk))
 
   // The stops that are still to try, farthest last, each with how much of the way leads to it.
-  var pending: List<(Stop, Size)> = [(stops[0], 0)], way = List<Size>()
+  var pending: List<(Stop, Size)> = [(Stop(-1, start, corridor), 0)], way = List<Stop>()
   while pending.pop() is some((here, depth)) {
     way.truncate(depth)
     lookout = Lookout { index: here.index, sight: corridor.sight_from(here.point) }
-    is_last = here.index == marks.size - 1
-    if not is_last and not unseen.any(batch => lookout.sees_any_of(batch)) { continue }
+    is_goal = here.index == marks.size
+    if not is_goal and not unseen.any(batch => lookout.sees_any_of(batch)) { continue }
 
     // Sight can be too hopeful right beside a pole. Another stop may still reach this one.
-    if way.last() is some(before) and not fits(marks[before], marks[here.index]) {
+    if way.last() is some(before) and not fits(before.mark, here.mark) {
       for edit batch in unseen { batch.put_back(here) }
       continue
     }
 
-    way.push(here.index)
-    if is_last { return way }
+    if is_goal {
+      return way.map(stop => stop.index).filter(index => index >= 0)
+    }
+
+    way.push(here)
     for edit batch in unseen {
       if not lookout.sees_any_of(batch) { continue }
       for stop in replace(edit batch.stops, []) {
@@ -48,10 +54,15 @@ pub fn through(corridor: Corridor, marks: [Mark], fits: fn(Mark, Mark) -> Bool) 
   none
 }
 
-data Stop { index: Size, point: Point }
+// The start's index is -1, and the goal's comes after the marks'.
+data Stop { index: Int, mark: Mark, point: Point }
+
+fn Stop.new(index: Int, mark: Mark, corridor: Corridor) -> Stop {
+  Stop { index, mark, point: corridor.point_of(mark) }
+}
 
 // What's left of the stops from one index to another, and the corners of a box around them.
-data Batch { first: Size, last: Size, stops: List<Stop>, corners: [Point; 4] }
+data Batch { first: Int, last: Int, stops: List<Stop>, corners: [Point; 4] }
 
 fn Batch.new(stops: [Stop]) -> Batch {
   start = stops.first() else panic("a batch has a stop")
@@ -77,7 +88,7 @@ fn Batch.put_back(edit self, stop: Stop) {
 }
 
 // The view from the stop at some index, of those that come after it.
-data Lookout { index: Size, sight: Sight }
+data Lookout { index: Int, sight: Sight }
 
 fn Lookout.sees(self, stop: Stop) -> Bool { stop.index > @index and @sight.has(stop.point) }
 

@@ -12,12 +12,15 @@ test "a way goes as far as it can, and backs out of dead ends and legs that don'
   })
 
   // Every mark sees every other, and only these legs fit.
-  (legs, expected): (List<(F64, F64)>, List<Size>?) = each(
-    ([(0.0, 0.2), (0.0, 0.6), (0.2, 1.0), (0.6, 1.0)], [0, 3, 5]),
-    ([(0.0, 0.2), (0.0, 0.8), (0.2, 0.6), (0.6, 1.0)], [0, 1, 3, 5]),
+  (legs, expected): (List<(F64, F64)>, List<Int>?) = each(
+    ([(0.0, 0.2), (0.0, 0.6), (0.2, 1.0), (0.6, 1.0)], [2]),
+    ([(0.0, 0.2), (0.0, 0.8), (0.2, 0.6), (0.6, 1.0)], [0, 2]),
     ([(0.0, 0.6), (0.6, 0.2), (0.2, 1.0)], none),
   )
 
-  fitting = through(Corridor(course, 1.0), marks, (a, b) => legs.has((a.fraction, b.fraction)))
+  fitting = turns_between(marks[0], marks[5], marks[1..5], Corridor(course, 1.0), (from, to) => {
+    legs.has((from.fraction, to.fraction))
+  })
+
   expect fitting == expected
 }
