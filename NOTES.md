@@ -1,7 +1,7 @@
 # Notes
 
 ## Open questions
-- Is a refusal what you want when whole minutes can't keep to the limit? A great circle can pass half a minute from the nearest whole minute, which is about 930 m on Earth, but a limit can be as little as 0.64 m. So some legs have no plan that keeps both rule 10 and rule 12. Those are refused for now, though an ordinary plan takes the same limit. The other way to keep rule 10 is to leave some turns unrounded, which breaks rule 12.
+- May a whole-minute plan go backward to avoid a refusal? Rule 15 is read as being about turns that are abreast of the leg and in order along it, since a plan has only ever had those. So the great circle from (89.9995, 0) to (-70, 20.008) is refused a limit of 80 m, though first going back to the North Pole, which is behind its start, would stray only 56 m.
 
 ## Rules that must always hold
 1. Exactly opposite endpoints are reported as having no unique shortest route, and any other two get one.
@@ -44,3 +44,5 @@
   - Equally near points have no single answer, and the reason carries the first of them.
   - Coordinates within 1e-12 degrees of opposite count as opposite.
   - Nearly opposite legs that touch at both ends are an `:overlap`, however far apart their middles are. They get no reason of their own.
+  - A limit that no turns at whole minutes can keep to is refused.
+  - A plan may go beyond its route's highest or lowest latitude, within its limit.

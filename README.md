@@ -90,7 +90,7 @@ A number that makes no sense, such as a latitude of 91, a NaN or a fraction over
 
 If a route's leg has no single answer, `route` fails with `NoSingleLeg`, which has the first such `leg` and its `reason`. Legs are counted from 0.
 
-If a limit is too tight for any turns at whole minutes, `steering_plan_in_whole_minutes` fails with `NoWholeMinutePlan`, which has the first such `leg`. It never strays past the limit, or leaves a turn unrounded, to give you a plan. A limit of a nautical mile on Earth, or that same angle on another sphere, is enough for any route. A tighter one gets a plan if the legs come near enough to whole minutes, or need no turns. Any one leg is planned or refused within a few seconds, whatever the limit.
+If a limit is too tight for any turns at whole minutes, `steering_plan_in_whole_minutes` fails with `NoWholeMinutePlan`, which has the first such `leg`. It never strays past the limit, or leaves a turn unrounded, to give you a plan. A limit of a nautical mile on Earth, or that same angle on another sphere, is enough for any route. A tighter one gets a plan if the legs need no turns, or if any turns at whole minutes that are abreast of them and in order keep within 99.9% of it. Any one leg is planned or refused within a few seconds, whatever the limit.
 
 ## Routes and plans
 - A waypoint's run gives that waypoint unchanged, unless another has the same run.
@@ -100,6 +100,7 @@ If a limit is too tight for any turns at whole minutes, `steering_plan_in_whole_
 - Only points where the route stops getting nearer can tie. A waypoint that joins legs is one point, even if it's repeated straight away. A place that the route leaves and comes back to is two.
 - A plan keeps the route's waypoints and rhumb legs. The waypoints that it adds lie on the great-circle legs, in order. It adds none where one rhumb leg would stay within 99% of the limit, and leaving one out would stray more than that, or leave no single rhumb leg.
 - A whole-minute plan is the same, except that the waypoints it adds are within a minute of arc of their legs, and needn't be on them. Each of their coordinates is the float that's nearest to a whole number of sixtieths of a degree, and a pole counts. The route's own waypoints are never rounded. The plan's legs, runs, headings, length and progress all come from the waypoints that it gives.
+- **A plan may go beyond its route's highest or lowest latitude,** within its limit. If you keep to an ice limit, check the plan's own `highest_latitude()` and `lowest_latitude()`, and not just the route's.
 
 ## Poles, wrapping and rounding
 - A longitude is wrapped to be over -180 and at most 180, and a pole's is always 0. So `Position(10.0, -180.0) == Position(10.0, 180.0)`, though `==` makes no allowance for rounding.
@@ -122,7 +123,7 @@ The proofs are about calls that don't panic, and they take the trigonometry as i
 - **Points on a route.** One or more parts give one more point than that, with the route's ends unchanged and the rest from `point_at`. A point or a heading is refused as past the end exactly when its distance is over the route's length by more than the tolerance times its number of legs. Where the points fall, what the headings and runs are, that a route's own length is never refused, and all of `progress`, are only tested.
 - **A route's latitudes** are the highest and lowest of its legs'.
 - **Steering plans** of both kinds have rhumb legs only. A limit is out of range exactly when it's 0, or under a ten-millionth of the radius. That an ordinary plan keeps the route's ends and waypoints, and that either kind keeps its rhumb legs, are only tested.
-- **A whole-minute plan,** if you get one, starts and ends where its route does, and has every one of the route's waypoints, unchanged. Each of its other waypoints is at whole minutes. That they come in order, and that a turn is within a minute of its leg, are only tested. Nothing proves that you get a plan whenever there is one, and REVIEWS.md has legs beside a pole that are wrongly refused.
+- **A whole-minute plan,** if you get one, starts and ends where its route does, and has every one of the route's waypoints, unchanged. Each of its other waypoints is at whole minutes. That they come in order, and that a turn is within a minute of its leg, are only tested. So are that you get a plan whenever there is one, and how long that takes.
 
 For routes and plans alike, it's only tested that each leg starts where the one before it ends, and that they keep their sphere's radius.
 
@@ -134,4 +135,4 @@ For routes and plans alike, it's only tested that each leg starts where the one 
 ## What's only tested
 All of the trigonometry: lengths, bearings, where waypoints fall, that a great-circle leg is the shortest and a rhumb leg holds its heading, and the parts named above. So are the other rules for routes and plans, the wording of failures, and that no call panics.
 
-The tests compare the package with 60-digit reference values, with textbook vector and chart formulas, and with searches along the leg. Great-circle waypoints, bearings, latitudes, nearest points and crossings are also compared with a model that finds each leg's plane to about 50 digits, so that it can judge nearly opposite legs. Plans are judged by searching each rhumb leg for its farthest point from that model. Refusals of whole-minute plans are compared with trying every turn, on legs of a few degrees that are away from the poles. Random places lean toward the poles, the 180th meridian, and ends that are nearly the same or nearly opposite.
+The tests compare the package with 60-digit reference values, with textbook vector and chart formulas, and with searches along the leg. Great-circle waypoints, bearings, latitudes, nearest points and crossings are also compared with a model that finds each leg's plane to about 50 digits, so that it can judge nearly opposite legs. Plans are judged by searching each rhumb leg for its farthest point from that model. Refusals of whole-minute plans are compared with trying every turn, on legs of a few degrees that are away from the poles. Long legs near a pole are drawn from turns that are known to work, and must get a plan. A script times long legs at limits on the edge of a refusal. Random places lean toward the poles, the 180th meridian, and ends that are nearly the same or nearly opposite.

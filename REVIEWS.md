@@ -1,4 +1,5 @@
 # Reviews
+Bugs 1 to 3 below were fixed on 2027-01-07, and the three questions for the owner are settled. README.md and NOTES.md say what holds now.
 
 ## 2027-01-06, at d2b42e0
 Two bugs, both in `steering_plan_in_whole_minutes` with a limit well under a nautical mile. Each input is a route of one great circle on Earth, in degrees north and then degrees east.
