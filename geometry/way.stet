@@ -1,6 +1,5 @@
 // The search for a way along a corridor, from one mark to another.
 
-import arrays
 import vectors { vec2 }
 import ./corridor { Corridor, Point, Sight }
 import ./leg { Mark }
@@ -62,7 +61,7 @@ fn Stop.new(index: Int, mark: Mark, corridor: Corridor) -> Stop {
 }
 
 // What's left of the stops from one index to another, and the corners of a box around them.
-data Batch { first: Int, last: Int, stops: List<Stop>, corners: [Point; 4] }
+data Batch { first: Int, last: Int, stops: List<Stop>, corners: List<Point> }
 
 fn Batch.new(stops: [Stop]) -> Batch {
   start = stops.first() else panic("a batch has a stop")
@@ -77,7 +76,7 @@ fn Batch.new(stops: [Stop]) -> Batch {
     first: start.index,
     last: stops[stops.size - 1].index,
     stops: copy stops,
-    corners: arrays.map(corners, at => Point { angle: start.point.angle, at }),
+    corners: corners.map(at => Point { angle: start.point.angle, at }),
   }
 }
 
