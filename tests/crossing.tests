@@ -1,5 +1,5 @@
 import random
-import sphere { GreatCircleLeg, Leg, Position }
+import sphere { GreatCircleLeg, Leg, Position, Sphere }
 import ./model { rounding, unit_sphere }
 import ./places
 import ./route { Route }
@@ -27,6 +27,14 @@ test "legs cross on the equator, on the 180th meridian and at a pole" {
   )
 
   expect crossing(a, b) is some(point) and model.angle(point, expected) <= rounding
+}
+
+test "legs from different spheres can cross" {
+  on_earth = Sphere.earth().great_circle(Position(0.0, 0.0), Position(0.0, 40.0))
+  on_unit_sphere = leg((-10.0, 10.0), (10.0, 20.0))
+  (first, second) = each((on_earth, on_unit_sphere), (on_unit_sphere, on_earth))
+  expect first.crossing(second) is some(point)
+    and model.angle(point, Position(0.0, 15.0)) <= model.tolerance
 }
 
 test "legs that only touch meet exactly at the end that touches" {

@@ -3,6 +3,7 @@
 
 import sphere { Bearing, Leg, Length, Position, Sphere }
 import ./model { unit_sphere }
+import ./passages { km, small_sphere }
 
 fn message_of<T, E: Shown>(call: fn() -> T fails E) -> Text {
   _ = call() catch failure { return "{failure}" }
@@ -45,6 +46,16 @@ test "a route that can't be built says why, and which leg is at fault" {
     == "a route must have at least 2 waypoints, not 1"
   expect message_of(() => globe.route(origin, [:rhumb(origin), :rhumb(Position(10.0, 180.0))]))
     == "on the leg at index 1, the ends are on opposite meridians, so east and west are equally short"
+}
+
+test "a route refuses a distance, a fraction or a number of parts in a leg's words" {
+  route = small_sphere()
+    .route(Position(0.0, 0.0), [:great_circle(Position(0.0, 10.0)), :rhumb(Position(10.0, 10.0))])
+
+  expect message_of(() => route.point_after(km(21.0))) == "the leg is shorter than 21000 m"
+  expect message_of(() => route.heading_after(km(21.0))) == "the leg is shorter than 21000 m"
+  expect message_of(() => route.point_at(1.5)) == "a fraction of a leg must be from 0 to 1, not 1.5"
+  expect message_of(() => route.divide(0)) == "a leg must be divided into at least 1 part, not 0"
 }
 
 test "a route that passes a ship twice says so" {

@@ -3,7 +3,7 @@ import sphere { Bearing, Leg, Length, Position, Route, Sphere }
 import vectors { vec3 }
 import ./model { rounding, unit_sphere }
 import ./passages {
-  any_route, any_sphere, great_circles, km, rhumbs, route_a, route_b, small_sphere,
+  any_route, any_sphere, great_circles, km, over_both_poles, rhumbs, route_a, route_b, small_sphere,
 }
 import ./places
 import ./route as exact
@@ -111,6 +111,12 @@ test "a great circle over a pole leaves it on the far side's heading" {
     middle = Length.from_meters(route.length().meters / 2.0)
     if route.point_after(middle).is_pole() { expect heading(route, middle) == outward }
   }
+}
+
+test "a route over both poles turns south at the first, and north at the second" {
+  runs = [5.0, 10.0, 15.0, 100.0, 185.0, 190.0, 195.0]
+  expect runs.map(run => over_both_poles().heading_after(km(run)).degrees)
+    == [0.0, 180.0, 180.0, 180.0, 180.0, 0.0, 0.0]
 }
 
 test "a ship at a pole gets the heading that the route leaves it on" {

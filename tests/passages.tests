@@ -25,6 +25,11 @@ fn route_ending_with(last: Stage) -> Route {
   ])
 }
 
+// It passes over the North Pole after 10 km, and over the South Pole after 190 km.
+pub fn over_both_poles() -> Route {
+  great_circles(small_sphere(), [(80.0, 0.0), (80.0, 180.0), (-80.0, 180.0), (-80.0, 0.0)])
+}
+
 pub fn great_circles(globe: Sphere, coordinates: [(F64, F64)]) -> Route {
   points = positions(coordinates)
   globe.route(points[0], points[1..].map(to => Stage.great_circle(to)))

@@ -4,7 +4,7 @@ import math { tau }
 import random { Rng }
 import sphere { Leg, Length, NoWholeMinutePlan, OutOfRange, Position, Route, Sphere }
 import ./model { rounding, unit_sphere }
-import ./passages { any_route, great_circles, positions }
+import ./passages { any_route, great_circles, over_both_poles, positions }
 import ./places
 import ./route as exact
 import ./steering { any_limit, is_turn_needed, miles, stray }
@@ -53,6 +53,69 @@ test "one turn crosses the Atlantic, and the ordinary plan's turn isn't rounded"
   [_, turn, _] = ordinary.waypoints() else panic("the ordinary plan has two legs")
   expect turn.latitude.degrees.round_to(6) == 48.765797
   expect turn.longitude.degrees.round_to(6) == -45.43894
+}
+
+fn atlantic() -> Route { great_circles(Sphere.earth(), [(49.7, -6.5), (40.5, -69.4)]) }
+
+fn at_minutes(north: Int, east: Int) -> Position { Position(F64(north) / 60.0, F64(east) / 60.0) }
+
+test "each kind of plan has its own three turns across the Atlantic, within twenty miles" {
+  expect atlantic().steering_plan_in_whole_minutes(miles(20.0)).waypoints() == [
+    atlantic().from(),
+    at_minutes(50 * 60 + 56, -(24 * 60 + 9)),
+    at_minutes(49 * 60 + 26, -(41 * 60 + 54)),
+    at_minutes(44 * 60 + 59, -(59 * 60 + 7)),
+    atlantic().to(),
+  ]
+
+  expect atlantic().steering_plan(miles(20.0)).waypoints().map(point => {
+    (point.latitude.degrees.round_to(6), point.longitude.degrees.round_to(6))
+  })
+    == [
+      (49.7, -6.5),
+      (50.925714, -24.03211),
+      (49.476282, -41.535509),
+      (45.205828, -58.442544),
+      (40.5, -69.4),
+    ]
+}
+
+test "a plan of either kind is its own whole-minute plan, however tight the limit" {
+  plan = each(
+    atlantic().steering_plan(miles(20.0)),
+    atlantic().steering_plan_in_whole_minutes(miles(20.0)),
+  )
+
+  expect plan.steering_plan_in_whole_minutes(Length.from_meters(1.0)).waypoints()
+    == plan.waypoints()
+}
+
+test "a plan may go beyond its route's highest latitude" {
+  pacific = great_circles(Sphere.earth(), [(35.4, 139.7), (37.8, -122.5)])
+  expect pacific.highest_latitude().degrees.round_to(6) == 48.526184
+  expect pacific.steering_plan_in_whole_minutes(miles(0.5)).highest_latitude().degrees
+    == F64(48 * 60 + 32) / 60.0
+}
+
+test "a plan doesn't go back to a pole that's behind its start" {
+  from = (89.9995, 0.0)
+  to = (-70.0, 20.008)
+  expect plan_on_earth(from, to, Length.from_meters(80.0)) fails NoWholeMinutePlan { leg: 0 }
+  expect plan_on_earth(from, to, Length.from_meters(120.0)).waypoints()
+    == positions([from, (F64(89 * 60 + 59) / 60.0, 20.0), to])
+}
+
+test "a plan of either kind turns at both poles, if its route passes over them" {
+  (route, limit) = (over_both_poles(), Length.from_meters(100.0))
+  plan = each(route.steering_plan(limit), route.steering_plan_in_whole_minutes(limit))
+  expect plan.waypoints() == positions([
+    (80.0, 0.0),
+    (90.0, 0.0),
+    (80.0, 180.0),
+    (-80.0, 180.0),
+    (-90.0, 0.0),
+    (-80.0, 0.0),
+  ])
 }
 
 test "a route's own waypoints aren't rounded" {
