@@ -2,7 +2,7 @@ import random
 import sphere { GreatCircleLeg, Leg, Position, Sphere }
 import ./model { rounding, unit_sphere }
 import ./places
-import ./route { Route }
+import ./model_leg { ModelLeg }
 
 fn leg(from: (F64, F64), to: (F64, F64)) -> GreatCircleLeg {
   unit_sphere().great_circle(Position(from.0, from.1), Position(to.0, to.1))
@@ -87,7 +87,7 @@ fn is_on(route: GreatCircleLeg, place: Position) -> Bool {
 
 // Checks the answer, in both orders, against the true routes between the legs' ends.
 fn expect_crossing_of_model(a: GreatCircleLeg, b: GreatCircleLeg) {
-  (first, second) = (Route(a.from(), a.to()), Route(b.from(), b.to()))
+  (first, second) = (ModelLeg(a.from(), a.to()), ModelLeg(b.from(), b.to()))
   for (one, other) in [(a, b), (b, a)] {
     found = one.crossing(other) catch :overlap {
       expect shared_span(first, second, model.tolerance + rounding)
@@ -106,7 +106,7 @@ fn expect_crossing_of_model(a: GreatCircleLeg, b: GreatCircleLeg) {
 }
 
 // The greatest angle between two ends that are each within some angle of both routes.
-fn shared_span(a: Route, b: Route, within: F64) -> F64 {
+fn shared_span(a: ModelLeg, b: ModelLeg, within: F64) -> F64 {
   ends = [a.from, a.to, b.from, b.to].filter(end => a.angle_to_both(b, model.vector(end)) <= within)
   ends.flat_map(end => ends.map(other => model.angle(end, other))).max() else 0.0
 }

@@ -3,7 +3,7 @@ import random
 import sphere { Leg, Position, Sphere }
 import ./model { rounding, unit_sphere }
 import ./places
-import ./route { Route }
+import ./model_leg { ModelLeg }
 
 // The answers were worked out separately, in 60-digit arithmetic.
 test "lengths and bearings between cities" {
@@ -84,7 +84,7 @@ test "a leg's points and bearings are those of the true shortest route" (seed: u
   for _ in 0..10 {
     (from, to) = places.leg_ends(edit rng)
     leg = unit_sphere().great_circle(from, to) catch :opposite_ends { continue }
-    truth = Route(from, to)
+    truth = ModelLeg(from, to)
     for fraction in [0.5, rng.float()] {
       expect model.is_at(truth.point_at(fraction), leg.point_at(fraction))
     }

@@ -6,7 +6,7 @@ import ./passages {
   any_route, any_sphere, great_circles, km, over_both_poles, rhumbs, route_a, route_b, small_sphere,
 }
 import ./places
-import ./route as exact
+import ./model_leg { ModelLeg }
 
 fn heading(route: Route, run: Length) -> F64 { route.heading_after(run).degrees.round_to(6) }
 
@@ -173,7 +173,7 @@ test "any route leaves a pole due south or north, if it passes within the tolera
     allowance = globe.radius().meters * model.tolerance * F64(route.legs().size)
     at_pole = route.progress(pole).run
 
-    miss = exact.Route(from, to).angle_to(model.vector(pole))
+    miss = ModelLeg(from, to).angle_to(model.vector(pole))
     if miss < model.tolerance - rounding {
       nearby = moved(at_pole, 1.8 * allowance * (rng.float() - 0.5))
       for run in in_every_unit(at_pole) + [nearby] {
@@ -205,14 +205,14 @@ test "the heading along any great circle is the way that it's going" (seed: u32)
     east = vec3(-here.y, here.x, 0.0)
     angle = bearing.degrees.to_radians()
     given = east.scale(angle.sin()) + here.cross(east).scale(angle.cos())
-    expect (given - exact.Route(from, to).heading(here).scale(east.length())).length() <= rounding
+    expect (given - ModelLeg(from, to).heading(here).scale(east.length())).length() <= rounding
   }
 }
 
 // Whether a one-leg route is within the allowance of a pole that it passes over, and heads away.
 fn is_leaving_pole(route: Route, run: Length, bearing: Bearing) -> Bool {
   pole = Position(if bearing.degrees == 180.0 { 90.0 } else { -90.0 }, 0.0)
-  (course, slack) = (exact.Route(route.from(), route.to()), model.tolerance + rounding)
+  (course, slack) = (ModelLeg(route.from(), route.to()), model.tolerance + rounding)
   bearing.degrees.floor_mod(180.0) == 0.0
     and course.angle_to(model.vector(pole)) <= slack
     and course.run_to(pole).is_near(run.meters, slack)

@@ -3,7 +3,7 @@ import sphere { Leg, Position }
 import vectors { vec3 }
 import ./model { unit_sphere }
 import ./places
-import ./route { Route }
+import ./model_leg { ModelLeg }
 
 const rounding_degrees = model.rounding.to_degrees()
 
@@ -68,7 +68,7 @@ test "a great-circle leg gets as near to each pole as its true route does" (seed
     (from, to) = places.leg_ends(edit rng)
     (lowest, highest) =
       reach(unit_sphere().great_circle(from, to) catch :opposite_ends { continue })
-    truth = Route(from, to)
+    truth = ModelLeg(from, to)
     expect highest.is_near(
       90.0 - truth.angle_to(vec3(0.0, 0.0, 1.0)).to_degrees(),
       rounding_degrees,

@@ -3,7 +3,7 @@ import random { Rng }
 import sphere { Leg, Nearest, Position }
 import ./model { rounding, unit_sphere }
 import ./places
-import ./route { Route }
+import ./model_leg { ModelLeg }
 
 fn any_nearest(leg: any Leg, bystander: Position) -> Nearest {
   leg.nearest_point(bystander) catch :equally_near(first) { first }
@@ -137,7 +137,7 @@ test "the nearest point is where the bystander is abreast, on a leg of any lengt
     (fraction, aside) = (end_or_middle(edit rng), 2.0 * rng.float() - 1.0)
 
     shortest = unit_sphere().great_circle(from, to) catch :opposite_ends { continue }
-    truth = Route(from, to)
+    truth = ModelLeg(from, to)
     abreast = truth.point_at(fraction).scale(aside.cos()) + truth.axis.scale(aside.sin())
     expect_nearest_at(shortest, model.position(abreast), shortest.point_at(fraction))
 

@@ -3,7 +3,7 @@ import sphere { Leg, Position, Progress, Route, Stage }
 import ./model { rounding, unit_sphere }
 import ./passages { any_route, great_circles, rhumbs, route_a, small_sphere }
 import ./places
-import ./route as exact
+import ./model_leg { ModelLeg }
 
 // The leg, and then the kilometers run, to go and off the route, to six places.
 fn figures(found: Progress) -> (Int, List<F64>) {
@@ -89,7 +89,7 @@ test "a ship abreast of a waypoint on a straight route is at it, however far off
   var rng = random.new(seed)
   for _ in 0..50 {
     (from, to) = (places.ordinary_place(edit rng), places.ordinary_place(edit rng))
-    truth = exact.Route(from, to)
+    truth = ModelLeg(from, to)
     if not (0.5 < truth.arc() < 2.5) { continue }
     joint = unit_sphere().great_circle(from, to).point_at(0.5)
     route = unit_sphere().route(from, [:great_circle(joint), :great_circle(to)])

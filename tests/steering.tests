@@ -4,18 +4,18 @@ import sphere { Leg, Length, Position, RhumbLeg, Route, Sphere }
 import ./model { rounding, unit_sphere }
 import ./passages { any_route, great_circles, route_a, route_b }
 import ./places
-import ./route as exact
+import ./model_leg { ModelLeg }
 
 pub fn miles(count: F64) -> Length { Length.from_nautical_miles(count) }
 
 // The farthest that a search finds a rhumb leg from the shortest route between two places.
-pub fn stray(course: exact.Route, leg: any Leg) -> F64 {
+pub fn stray(course: ModelLeg, leg: any Leg) -> F64 {
   -model.least(fraction => -course.angle_to(model.vector(leg.point_at(fraction))))
 }
 
 // Checks all that the ticket asks of the waypoints that stand for one great-circle leg.
 fn expect_steered(points: [Position], limit: F64) {
-  course = exact.Route(points[0], points[points.size - 1])
+  course = ModelLeg(points[0], points[points.size - 1])
   for at in 1..points.size {
     expect stray(course, unit_sphere().rhumb(points[at - 1], points[at])) <= limit
   }
@@ -31,7 +31,7 @@ fn expect_steered(points: [Position], limit: F64) {
   expect points.size == 2 or is_turn_needed(course, course.from, course.to, limit)
 }
 
-pub fn is_turn_needed(course: exact.Route, from: Position, to: Position, limit: F64) -> Bool {
+pub fn is_turn_needed(course: ModelLeg, from: Position, to: Position, limit: F64) -> Bool {
   stray(course, unit_sphere().rhumb(from, to) catch _ { return true }) > 0.99 * limit
 }
 
@@ -73,7 +73,7 @@ test "the equator or a meridian needs no turn" {
 
 test "a rhumb leg can stray though its middle is on the great circle" {
   (from, to) = (Position(-40.0, -50.0), Position(40.0, 50.0))
-  farthest = stray(exact.Route(from, to), unit_sphere().rhumb(from, to))
+  farthest = stray(ModelLeg(from, to), unit_sphere().rhumb(from, to))
   expect (farthest * Sphere.earth().radius().nautical_miles()).round_to(1) == 157.2
   expect checked_plan(Sphere.earth(), from, to, miles(each(200.0, 159.0))).legs().size == 1
   expect checked_plan(Sphere.earth(), from, to, miles(each(150.0, 157.1))).legs().size > 1
@@ -125,7 +125,7 @@ test "so does any plan that crosses the equator, where straying rises and falls"
   var rng = random.new(seed)
   from = Position(-60.0 * rng.float(), 0.0)
   to = Position(60.0 * rng.float(), 179.0 * rng.float())
-  whole = stray(exact.Route(from, to), unit_sphere().rhumb(from, to))
+  whole = stray(ModelLeg(from, to), unit_sphere().rhumb(from, to))
   for _ in 0..5 {
     expect_plan(from, to, Length.from_meters(1e-7 + 1.1 * whole * rng.float()))
   }

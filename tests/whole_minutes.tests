@@ -6,7 +6,7 @@ import sphere { Leg, Length, NoWholeMinutePlan, OutOfRange, Position, Route, Sph
 import ./model { rounding, unit_sphere }
 import ./passages { any_route, great_circles, over_both_poles, positions }
 import ./places
-import ./route as exact
+import ./model_leg { ModelLeg }
 import ./steering { any_limit, is_turn_needed, miles, stray }
 
 const minute = (1.0 / 60.0).to_radians()
@@ -15,7 +15,7 @@ fn is_whole(degrees: F64) -> Bool { degrees == (degrees * 60.0).round() / 60.0 }
 
 // Checks all that the ticket asks of the waypoints that stand for one great-circle leg.
 fn expect_steered(points: [Position], limit: F64) {
-  course = exact.Route(points[0], points[points.size - 1])
+  course = ModelLeg(points[0], points[points.size - 1])
   for at in 1..points.size {
     expect stray(course, unit_sphere().rhumb(points[at - 1], points[at])) <= limit
   }
@@ -247,7 +247,7 @@ test "any great circle's plan stays within its limit, and has no turn to spare" 
 test "so does any plan whose limit is just too tight for one leg" (seed: u32) {
   var rng = random.new(seed)
   (from, to) = places.leg_ends(edit rng)
-  whole = stray(exact.Route(from, to), unit_sphere().rhumb(from, to) catch _ { return })
+  whole = stray(ModelLeg(from, to), unit_sphere().rhumb(from, to) catch _ { return })
   expect_plan(from, to, Length.from_meters(1e-7 + whole * (1.001 - 10.0.powi(-rng.below(8)) / 2.0)))
 }
 
@@ -287,7 +287,7 @@ fn any_way_from_pole(edit rng: Rng) -> List<Position> {
   turn = Position(side * F64(5399 - rng.below(4)) / 60.0, meridian)
   end = Position(side * (60.0 - 125.0 * rng.float()), meridian + off)
   pole = Position(side * 90.0, 0.0)
-  way: List<Position> = if exact.Route(start, end).run_to(pole) > 0.0 {
+  way: List<Position> = if ModelLeg(start, end).run_to(pole) > 0.0 {
     [start, pole, turn, end]
   } else {
     [start, turn, end]
@@ -299,7 +299,7 @@ fn any_way_from_pole(edit rng: Rng) -> List<Position> {
 test "a leg is never refused a limit that some turns keep within 99.9% of" (seed: u32) {
   var rng = random.new(seed)
   way = any_way_from_pole(edit rng)
-  course = exact.Route(way[0], way[way.size - 1])
+  course = ModelLeg(way[0], way[way.size - 1])
   var farthest = 1e-7
   for at in 1..way.size {
     farthest = max(farthest, stray(course, unit_sphere().rhumb(way[at - 1], way[at])))
