@@ -10,6 +10,7 @@ import ./places
 pub fn small_sphere() -> Sphere { Sphere(Length.from_kilometers(180.0 / pi)) }
 
 pub fn km(kilometers: F64) -> Length { Length.from_kilometers(kilometers) }
+pub fn miles(count: F64) -> Length { Length.from_nautical_miles(count) }
 
 // East along the equator, north up a meridian, and then east along a parallel.
 pub fn route_a() -> Route { route_ending_with(:rhumb(Position(60.0, 150.0))) }

@@ -1,61 +1,25 @@
 // Steering plans whose turns are at whole minutes.
 
-import math { tau }
 import random { Rng }
-import sphere { Leg, Length, NoWholeMinutePlan, OutOfRange, Position, Route, Sphere }
-import ./model { rounding, unit_sphere }
-import ./passages { any_route, great_circles, over_both_poles, positions }
-import ./places
+import sphere { Length, NoWholeMinutePlan, OutOfRange, Position, Route, Sphere }
+import ./model { unit_sphere }
 import ./model_leg { ModelLeg }
-import ./steering { any_limit, is_turn_needed, miles, stray }
-
-const minute = (1.0 / 60.0).to_radians()
-
-fn is_whole(degrees: F64) -> Bool { degrees == (degrees * 60.0).round() / 60.0 }
-
-// Checks all that the ticket asks of the waypoints that stand for one great-circle leg.
-fn expect_steered(points: [Position], limit: F64) {
-  course = ModelLeg(points[0], points[points.size - 1])
-  for at in 1..points.size {
-    expect stray(course, unit_sphere().rhumb(points[at - 1], points[at])) <= limit
-  }
-
-  for at in 1..points.size - 1 {
-    turn = points[at]
-    expect is_whole(turn.latitude.degrees) and is_whole(turn.longitude.degrees)
-    expect course.angle_to(model.vector(turn)) <= minute
-    expect is_turn_needed(course, points[at - 1], points[at + 1], limit)
-
-    // A pole is on a leg if it's within the tolerance.
-    slack = if turn.is_pole() { model.tolerance + rounding } else { rounding }
-    expect course.run_to(points[at - 1]) - slack <= course.run_to(turn) <= course.arc() + slack
-  }
-
-  expect points.size == 2 or is_turn_needed(course, course.from, course.to, limit)
+import ./passages { great_circles, miles, positions }
+import ./places
+import ./plans {
+  ample_limit, any_limit, checked_plan, expect_plan, expect_steered, minute, plan_on_earth, stray,
 }
 
-fn checked_plan(globe: Sphere, from: Position, to: Position, limit: Length) -> Route {
-  plan = globe.route(from, [:great_circle(to)]).steering_plan_in_whole_minutes(limit)
-  expect plan.from() == from and plan.to() == to and plan.legs().all(leg => leg is :rhumb(_))
-  expect_steered(plan.waypoints(), limit.meters / globe.radius().meters)
-  plan
-}
-
-fn plan_on_earth(from: (F64, F64), to: (F64, F64), limit: Length) -> Route {
-  checked_plan(Sphere.earth(), Position(from.0, from.1), Position(to.0, to.1), limit)
-}
+fn atlantic() -> Route { great_circles(Sphere.earth(), [(49.7, -6.5), (40.5, -69.4)]) }
 
 test "one turn crosses the Atlantic, and the ordinary plan's turn isn't rounded" {
-  expect plan_on_earth((49.7, -6.5), (40.5, -69.4), miles(100.0)).legs().size == 2
+  expect plan_on_earth(:whole_minutes, (49.7, -6.5), (40.5, -69.4), miles(100.0)).legs().size == 2
 
-  ordinary =
-    great_circles(Sphere.earth(), [(49.7, -6.5), (40.5, -69.4)]).steering_plan(miles(100.0))
+  ordinary = atlantic().steering_plan(miles(100.0))
   [_, turn, _] = ordinary.waypoints() else panic("the ordinary plan has two legs")
   expect turn.latitude.degrees.round_to(6) == 48.765797
   expect turn.longitude.degrees.round_to(6) == -45.43894
 }
-
-fn atlantic() -> Route { great_circles(Sphere.earth(), [(49.7, -6.5), (40.5, -69.4)]) }
 
 fn at_minutes(north: Int, east: Int) -> Position { Position(F64(north) / 60.0, F64(east) / 60.0) }
 
@@ -100,22 +64,12 @@ test "a plan may go beyond its route's highest latitude" {
 test "a plan doesn't go back to a pole that's behind its start" {
   from = (89.9995, 0.0)
   to = (-70.0, 20.008)
-  expect plan_on_earth(from, to, Length.from_meters(80.0)) fails NoWholeMinutePlan { leg: 0 }
-  expect plan_on_earth(from, to, Length.from_meters(120.0)).waypoints()
-    == positions([from, (F64(89 * 60 + 59) / 60.0, 20.0), to])
-}
+  expect plan_on_earth(:whole_minutes, from, to, Length.from_meters(80.0)) fails NoWholeMinutePlan {
+    leg: 0,
+  }
 
-test "a plan of either kind turns at both poles, if its route passes over them" {
-  (route, limit) = (over_both_poles(), Length.from_meters(100.0))
-  plan = each(route.steering_plan(limit), route.steering_plan_in_whole_minutes(limit))
-  expect plan.waypoints() == positions([
-    (80.0, 0.0),
-    (90.0, 0.0),
-    (80.0, 180.0),
-    (-80.0, 180.0),
-    (-90.0, 0.0),
-    (-80.0, 0.0),
-  ])
+  expect plan_on_earth(:whole_minutes, from, to, Length.from_meters(120.0)).waypoints()
+    == positions([from, (F64(89 * 60 + 59) / 60.0, 20.0), to])
 }
 
 test "a route's own waypoints aren't rounded" {
@@ -124,11 +78,15 @@ test "a route's own waypoints aren't rounded" {
   plan = route.steering_plan_in_whole_minutes(miles(50.0))
   expect plan.legs().size == 5
   expect plan.waypoints()[0] == own[0] and plan.waypoints()[1] == own[1] and plan.to() == own[2]
-  expect_steered(plan.waypoints()[1..], miles(50.0).meters / Sphere.earth().radius().meters)
+  expect_steered(
+    :whole_minutes,
+    plan.waypoints()[1..],
+    miles(50.0).meters / Sphere.earth().radius().meters,
+  )
 }
 
 test "a plan's runs, headings and progress are those between its waypoints" {
-  plan = plan_on_earth((-34.5, 18.3), (-32.0, 115.5), miles(100.0))
+  plan = plan_on_earth(:whole_minutes, (-34.5, 18.3), (-32.0, 115.5), miles(100.0))
   expect plan.legs().size == 3
 
   by_hand = Sphere.earth().route(plan.from(), plan.waypoints()[1..].map(to => :rhumb(to)))
@@ -139,20 +97,20 @@ test "a plan's runs, headings and progress are those between its waypoints" {
 
 test "a plan over a pole turns at the pole" {
   limit = each(miles(5.0), miles(1e4), Length.from_meters(0.7))
-  expect plan_on_earth((80.123, 0.0), (80.456, 180.0), limit).waypoints()
+  expect plan_on_earth(:whole_minutes, (80.123, 0.0), (80.456, 180.0), limit).waypoints()
     == positions([(80.123, 0.0), (90.0, 0.0), (80.456, 180.0)])
 }
 
 test "so does a plan that passes within a minute of one" {
-  expect plan_on_earth((-80.0, 0.0), (-80.0, 179.9), miles(5.0)).waypoints()
+  expect plan_on_earth(:whole_minutes, (-80.0, 0.0), (-80.0, 179.9), miles(5.0)).waypoints()
     == positions([(-80.0, 0.0), (-90.0, 0.0), (-80.0, 179.9)])
 }
 
 test "a leg that needs no turn gets none, however tight the limit" {
   limit = each(miles(5.0), Length.from_meters(0.7))
-  expect plan_on_earth((0.0, 0.123), (0.0, 90.456), limit).legs().size == 1
-  expect plan_on_earth((0.123, 0.456), (60.789, 0.456), limit).legs().size == 1
-  expect plan_on_earth((-40.0, -50.0), (40.0, 50.0), miles(200.0)).legs().size == 1
+  expect plan_on_earth(:whole_minutes, (0.0, 0.123), (0.0, 90.456), limit).legs().size == 1
+  expect plan_on_earth(:whole_minutes, (0.123, 0.456), (60.789, 0.456), limit).legs().size == 1
+  expect plan_on_earth(:whole_minutes, (-40.0, -50.0), (40.0, 50.0), miles(200.0)).legs().size == 1
 }
 
 test "the limits that are out of range are an ordinary plan's" {
@@ -172,17 +130,27 @@ test "a limit under a minute has a plan if whole minutes lie near enough" {
   // This great circle peaks at 48°31.571′N, which is 0.429 nautical miles from a whole minute.
   yokohama = (35.4, 139.7)
   san_francisco = (37.8, -122.5)
-  expect plan_on_earth(yokohama, san_francisco, miles(0.431)) succeeds
-  expect plan_on_earth(yokohama, san_francisco, miles(0.429)) fails NoWholeMinutePlan { leg: 0 }
+  expect plan_on_earth(:whole_minutes, yokohama, san_francisco, miles(0.431)) succeeds
+  expect plan_on_earth(
+    :whole_minutes,
+    yokohama,
+    san_francisco,
+    miles(0.429),
+  ) fails NoWholeMinutePlan { leg: 0 }
 }
 
 test "a shallow crossing of the equator may have to turn in the middle of it" {
-  plan = plan_on_earth((-0.010785, 0.8138), (0.00824, 85.11), miles(0.027))
+  plan = plan_on_earth(:whole_minutes, (-0.010785, 0.8138), (0.00824, 85.11), miles(0.027))
   expect plan.waypoints().map(point => point.latitude.degrees) == [-0.010785, 0.0, 0.00824]
 }
 
 test "a long leg that's almost due south has a plan, if a meridian lies near enough" {
-  expect plan_on_earth((89.0, 48.25), (-75.0, 48.2825), Length.from_meters(277.8)) succeeds
+  expect plan_on_earth(
+    :whole_minutes,
+    (89.0, 48.25),
+    (-75.0, 48.2825),
+    Length.from_meters(277.8),
+  ) succeeds
 }
 
 test "such a leg is refused if no turns keep to the limit" {
@@ -196,7 +164,12 @@ test "such a leg is refused if no turns keep to the limit" {
     ((85.0, 10.002), (-55.0, -170.004), 60.0),
   )
 
-  expect plan_on_earth(from, to, Length.from_meters(meters)) fails NoWholeMinutePlan { leg: 0 }
+  expect plan_on_earth(
+    :whole_minutes,
+    from,
+    to,
+    Length.from_meters(meters),
+  ) fails NoWholeMinutePlan { leg: 0 }
 }
 
 test "a leg that comes near a pole has a plan, if some turns keep to the limit" {
@@ -209,7 +182,7 @@ test "a leg that comes near a pole has a plan, if some turns keep to the limit" 
     ((89.98166385892382, -107.67792542251675), (-89.98166389691505, 72.32206607487926), 190.1),
   )
 
-  expect plan_on_earth(from, to, Length.from_meters(meters)) succeeds
+  expect plan_on_earth(:whole_minutes, from, to, Length.from_meters(meters)) succeeds
 }
 
 test "a minute is the same angle on a sphere of any size" {
@@ -217,38 +190,28 @@ test "a minute is the same angle on a sphere of any size" {
   globe = Sphere(Length.from_meters(radius))
   limit = Length.from_meters(radius / 1024.0)
   (from, to) = (Position(35.4, 139.7), Position(37.8, -122.5))
-  expect checked_plan(globe, from, to, limit).waypoints()
-    == checked_plan(unit_sphere(), from, to, Length.from_meters(1.0 / 1024.0)).waypoints()
-}
-
-test "a plan that's too long to hold is out of range" {
-  globe = Sphere(Length.from_meters((F64.max_value() / tau).nextafter(0.0)))
-  route = great_circles(globe, List.filled_by(7, at => (60.0, 170.0 * F64(at % 2))))
-  expect route.steering_plan_in_whole_minutes(globe.radius()) fails OutOfRange.length(_)
-}
-
-// A nautical mile on Earth, which is just under a minute. README.md says that it's always enough.
-const ample_limit = 1852.0 / 6_371_008.8
-
-fn expect_plan(from: Position, to: Position, limit: Length) {
-  if from.is_opposite(to) { return }
-  _ = checked_plan(unit_sphere(), from, to, limit) catch NoWholeMinutePlan(_) {
-    expect limit.meters < ample_limit
-  }
+  expect checked_plan(:whole_minutes, globe, from, to, limit).waypoints()
+    == checked_plan(:whole_minutes, unit_sphere(), from, to, Length.from_meters(1.0 / 1024.0))
+      .waypoints()
 }
 
 test "any great circle's plan stays within its limit, and has no turn to spare" (seed: u32) {
   var rng = random.new(seed)
   (from, to) = places.leg_ends(edit rng)
-  expect_plan(from, to, any_limit(edit rng, least: ample_limit))
-  expect_plan(from, to, Length.from_meters(ample_limit))
+  expect_plan(:whole_minutes, from, to, any_limit(edit rng, least: ample_limit))
+  expect_plan(:whole_minutes, from, to, Length.from_meters(ample_limit))
 }
 
 test "so does any plan whose limit is just too tight for one leg" (seed: u32) {
   var rng = random.new(seed)
   (from, to) = places.leg_ends(edit rng)
   whole = stray(ModelLeg(from, to), unit_sphere().rhumb(from, to) catch _ { return })
-  expect_plan(from, to, Length.from_meters(1e-7 + whole * (1.001 - 10.0.powi(-rng.below(8)) / 2.0)))
+  expect_plan(
+    :whole_minutes,
+    from,
+    to,
+    Length.from_meters(1e-7 + whole * (1.001 - 10.0.powi(-rng.below(8)) / 2.0)),
+  )
 }
 
 test "so does any plan that's within a few minutes of a pole" (seed: u32) {
@@ -258,19 +221,19 @@ test "so does any plan that's within a few minutes of a pole" (seed: u32) {
       Position(90.0 - 0.2 * rng.float().powi(3), 360.0 * rng.float())
     }) else panic("two ends")
 
-    expect_plan(from, to, Length.from_meters(minute * (0.01 + 2.0 * rng.float())))
+    expect_plan(:whole_minutes, from, to, Length.from_meters(minute * (0.01 + 2.0 * rng.float())))
   }
 }
 
 test "so does any plan over or beside a pole, down to the least limit" (seed: u32) {
   var rng = random.new(seed)
   (from, to) = places.polar_pair(edit rng)
-  expect_plan(from, to, any_limit(edit rng, least: 1e-7))
+  expect_plan(:whole_minutes, from, to, any_limit(edit rng, least: 1e-7))
 
   across = from.longitude.degrees + 180.0 + rng.float() * 10.0.powi(-rng.below(16))
   far = Position(180.0 * rng.float() - 90.0, across)
-  expect_plan(from, far, any_limit(edit rng, least: 1e-7))
-  expect_plan(far, from, any_limit(edit rng, least: 1e-7))
+  expect_plan(:whole_minutes, from, far, any_limit(edit rng, least: 1e-7))
+  expect_plan(:whole_minutes, far, from, any_limit(edit rng, least: 1e-7))
 }
 
 // Waypoints that run down a meridian at whole minutes, from beside a pole or from beyond it. Their
@@ -307,31 +270,6 @@ test "a leg is never refused a limit that some turns keep within 99.9% of" (seed
 
   for spare in [0.0, rng.float()] {
     limit = Length.from_meters((1.0 + spare) * farthest / 0.999)
-    expect checked_plan(unit_sphere(), course.from, course.to, limit) succeeds
+    expect checked_plan(:whole_minutes, unit_sphere(), course.from, course.to, limit) succeeds
   }
-}
-
-test "every leg between extreme places has a plan" {
-  set_time_limit(120s)
-  for from in places.extreme_places() {
-    for to in places.extreme_places() { expect_plan(from, to, Length.from_meters(0.1)) }
-  }
-}
-
-test "any route's plan keeps its waypoints and rhumb legs, and steers the rest" (seed: u32) {
-  var rng = random.new(seed)
-  (route, limit) = (any_route(edit rng), any_limit(edit rng, least: 1e-3))
-  plan = route.steering_plan_in_whole_minutes(limit)
-
-  var start = 0
-  for leg in route.legs() {
-    count =
-      plan.legs()[start..].find_where(each => each.to() == leg.to()) else panic("a lost waypoint")
-    points = plan.waypoints()[start..=start + count + 1]
-    expect points[0] == leg.from()
-    if leg is :rhumb(_) { expect points.size == 2 } else { expect_steered(points, limit.meters) }
-    start += count + 1
-  }
-
-  expect start == plan.legs().size
 }
