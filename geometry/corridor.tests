@@ -1,9 +1,6 @@
 import random { Rng }
-import ./measures { Length }
+import ./courses { course_between, rhumb_between }
 import ./nearest
-import ./radius { Radius }
-
-fn unit_radius() -> Radius { Radius(Length.from_meters(1.0)) }
 
 // Its angle from a pole, a meridian or the equator may be as small as a corridor's width.
 fn any_course(edit rng: Rng) -> GreatCircleLeg {
@@ -18,7 +15,7 @@ fn any_course(edit rng: Rng) -> GreatCircleLeg {
   (up, across, east) = (any_sign(edit rng), any_sign(edit rng), 360.0 * rng.float())
   ends = [from, to].map(end => Position(up * end.0, east + across * end.1))
   first = rng.below(2)
-  great_circle.between(ends[first], ends[1 - first], unit_radius())
+  course_between(ends[first], ends[1 - first])
 }
 
 fn small(edit rng: Rng, most: F64) -> F64 { most * 10.0.pow(-6.0 * rng.float()) }
@@ -29,7 +26,7 @@ fn any_sign(edit rng: Rng) -> F64 {
 
 // How far the rhumb leg between two marks gets from the course's circle.
 fn stray(course: GreatCircleLeg, from: Mark, to: Mark) -> F64 {
-  leg = rhumb.between(from.position, to.position, unit_radius())
+  leg = rhumb_between(from.position, to.position)
   (left, right) = course.ends_of_axis()
   90.0 - min(nearest.choose(leg, left).arc, nearest.choose(leg, right).arc)
 }
@@ -76,13 +73,13 @@ test "one mark sees another just when the rhumb leg between them is in the strip
 }
 
 test "a wall that doubles back hides nothing beyond the pole" {
-  course = great_circle.between(Position(29.5, 28.2), Position(0.0, -160.2), unit_radius())
+  course = course_between(Position(29.5, 28.2), Position(0.0, -160.2))
   from = Mark { fraction: 0.24, position: course.point(0.24) }
   expect_sight(course, from, Mark { fraction: 1.0, position: course.to() })
 }
 
 test "no mark sees another around the other side of a pole" {
-  course = great_circle.between(Position(-45.0, 0.0), Position(54.0, 179.9997), unit_radius())
+  course = course_between(Position(-45.0, 0.0), Position(54.0, 179.9997))
   from = Mark { fraction: 0.0, position: course.from() }
   expect_sight(course, from, Mark { fraction: 1.0, position: Position(54.0, -179.9999) })
 }
@@ -90,7 +87,7 @@ test "no mark sees another around the other side of a pole" {
 test "a pole in the strip sees along meridians, and is seen along them" {
   side = each(1.0, -1.0)
   (from, to) = (Position(side * -40.0, 10.0), Position(side * 45.0, each(-170.001, -169.999)))
-  course = great_circle.between(from, to, unit_radius())
+  course = course_between(from, to)
   pole = Position(side * 90.0, 0.0)
   turn = Mark { fraction: nearest.choose(course, pole).fraction, position: pole }
   expect_seen_if_it_fits(course, Mark { fraction: 0.0, position: from }, turn)
@@ -100,6 +97,6 @@ test "a pole in the strip sees along meridians, and is seen along them" {
 test "a strip that covers the sphere hides nothing" {
   (from, to) = (Position(80.0, 0.0), Position(-70.0, 170.0))
   (start, end) = (Mark { fraction: 0.0, position: from }, Mark { fraction: 1.0, position: to })
-  course = great_circle.between(from, to, unit_radius())
+  course = course_between(from, to)
   expect sees(course, each(90.0, 1e300, F64.infinity()), start, end)
 }

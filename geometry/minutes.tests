@@ -1,10 +1,5 @@
 import random
-import ./measures { Length }
-import ./radius { Radius }
-
-fn course_between(from: Position, to: Position) -> GreatCircleLeg {
-  great_circle.between(from, to, Radius(Length.from_meters(1.0)))
-}
+import ./courses { course_between }
 
 test "a row along a parallel gives all but those that are behind the start or past the end" {
   north = each(-0.004, 0.004)

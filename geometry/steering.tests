@@ -1,14 +1,12 @@
 import random
-
-fn unit_radius() -> Radius { Radius(Length.from_meters(1.0)) }
+import ./courses { course_between, rhumb_between }
 
 // The search seldom picks a leg that passes behind an end of its course, so this tries such a leg
 // on the check itself.
 fn expect_measured_past_ends(ends: [(F64, F64)]) {
   [from, to, first, second] = ends.map(((north, east)) => Position(north, east))
     else panic("a course's ends, and then a leg's")
-  radius = unit_radius()
-  (course, leg) = (great_circle.between(from, to, radius), rhumb.between(first, second, radius))
+  (course, leg) = (course_between(from, to), rhumb_between(first, second))
   for turn in [first, second] {
     abreast = course.nearest_point(turn)
     expect 0.0 < abreast.fraction < 1.0 and abreast.distance.meters.to_degrees() < 1.0 / 60.0
@@ -57,7 +55,7 @@ fn has_a_plan(course: GreatCircleLeg, leeway: F64) -> Bool {
   var reached: List<Position> = [course.from()]
   for turn in every_turn(course, leeway) + [course.to()] {
     is_reached = reached.reversed().any(from => {
-      stays_near(course, rhumb.between(from, turn, course.radius()), leeway, :whole_minutes)
+      stays_near(course, rhumb_between(from, turn), leeway, :whole_minutes)
     })
 
     if is_reached { reached.push(turn) }
@@ -71,10 +69,10 @@ test "a plan in whole minutes is refused just when trying every turn finds none"
   north = if rng.chance(0.3) { -2.0 * rng.float() } else { 110.0 * rng.float() - 55.0 }
   from = Position(north, rng.float())
   to = Position(north + 4.0 * rng.float().powi(3), 1.0 + 3.0 * rng.float())
-  course = great_circle.between(from, to, unit_radius())
+  course = course_between(from, to)
 
   // One leg is never enough, and most of these limits are close to the tightest that has a plan.
-  whole = stray(course, rhumb.between(from, to, unit_radius()))
+  whole = stray(course, rhumb_between(from, to))
   leeway = min(whole, 0.4 / 60.0) * (0.1 + 0.89 * rng.float())
   if whole_minute_legs_along(course, leeway) is none {
     expect not has_a_plan(course, turn_share * leeway)

@@ -1,12 +1,9 @@
-import ./great_circle
+import ./courses { course_between }
 import ./leg { Leg }
-import ./measures { Length }
 import ./position { Position }
-import ./radius { Radius }
 
 test "a way goes as far as it can, and backs out of dead ends and legs that don't fit" {
-  radius = Radius(Length.from_meters(1.0))
-  course = great_circle.between(Position(0.0, 0.0), Position(0.0, 5.0), radius)
+  course = course_between(Position(0.0, 0.0), Position(0.0, 5.0))
   marks = course.divide(5).map(position => {
     Mark { fraction: position.longitude.degrees.round() / 5.0, position }
   })

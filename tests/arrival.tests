@@ -2,14 +2,12 @@
 
 import random { Rng }
 import sphere { Leg, Length, Position, Sphere }
+import ./lengths { in_every_unit, kept_in_kilometers, kept_in_miles, moved }
 import ./model { rounding, unit_sphere }
+import ./passages { any_sphere }
 import ./places
 
 const origin = Position(0.0, 0.0)
-
-fn past_the_end(leg: any Leg, meters: F64) -> Length {
-  Length.from_meters(leg.length().meters + meters)
-}
 
 test "a leg's length reaches its end when it's measured from that end" {
   (london, lisbon) = (Position(51.5, -0.1), Position(38.7, -9.1))
@@ -19,20 +17,18 @@ test "a leg's length reaches its end when it's measured from that end" {
 
 test "a leg's length reaches its end when it's kept in kilometers" {
   leg = Sphere.earth().great_circle(Position(35.7, 139.7), Position(37.8, -122.4))
-  expect leg.point_after(Length.from_kilometers(leg.length().kilometers()))
-    == Position(37.8, -122.4)
+  expect leg.point_after(kept_in_kilometers(leg.length())) == Position(37.8, -122.4)
 }
 
 test "a leg's length reaches its end when it's kept in nautical miles" {
   leg = Sphere.earth().rhumb(Position(40.7, -74.0), Position(-22.9, -43.2))
-  expect leg.point_after(Length.from_nautical_miles(leg.length().nautical_miles()))
-    == Position(-22.9, -43.2)
+  expect leg.point_after(kept_in_miles(leg.length())) == Position(-22.9, -43.2)
 }
 
 fn expect_allowance(leg: any Leg, allowed: F64, refused: F64) {
-  expect leg.point_after(past_the_end(leg, allowed)) == leg.to()
-  expect leg.point_after(past_the_end(leg, refused)) fails :past_the_end(meters)
-    and meters == past_the_end(leg, refused).meters
+  expect leg.point_after(moved(leg.length(), allowed)) == leg.to()
+  expect leg.point_after(moved(leg.length(), refused)) fails :past_the_end(meters)
+    and meters == moved(leg.length(), refused).meters
 }
 
 test "the allowance past the end is an arc of the leg's own sphere" {
@@ -62,9 +58,9 @@ test "a fraction has no allowance" {
   expect leg.point_at(1.0000000000000002) fails :fraction(_)
 }
 
-fn any_sphere(edit rng: Rng) -> Sphere {
-  if rng.chance(0.5) { return Sphere.earth() }
-  Sphere(Length.from_meters((1.0 + rng.float()) * 10.0.powi(rng.below(608) - 300)))
+// One leg fits on a larger sphere than a route does.
+fn sphere_for_one_leg(edit rng: Rng) -> Sphere {
+  if rng.chance(0.5) { Sphere.earth() } else { any_sphere(edit rng, highest_power: 307) }
 }
 
 fn any_ends(edit rng: Rng) -> (Position, Position) {
@@ -73,12 +69,8 @@ fn any_ends(edit rng: Rng) -> (Position, Position) {
 
 // A length as it comes back from each of the ways that a caller might keep it.
 fn as_kept(length: Length) -> List<Length> {
-  [
-    length,
-    Length.from_kilometers(length.kilometers()),
-    Length.from_nautical_miles(length.nautical_miles()),
-    Length.from_meters(List.filled(7, length.meters / 7.0).sum()),
-  ]
+  added_up = Length.from_meters(List.filled(7, length.meters / 7.0).sum())
+  in_every_unit(length) + [added_up]
 }
 
 fn expect_arrival(leg: any Leg, measured_back: Length) {
@@ -98,7 +90,7 @@ test "any leg's length reaches its end, however it was measured and kept" (seed:
   var rng = random.new(seed)
   for _ in 0..50 {
     (from, to) = any_ends(edit rng)
-    expect_both_kinds_arrive(any_sphere(edit rng), from, to)
+    expect_both_kinds_arrive(sphere_for_one_leg(edit rng), from, to)
   }
 }
 
@@ -112,7 +104,7 @@ test "any leg allows an overshoot within the tolerance, and no more" (seed: u32)
   var rng = random.new(seed)
   for _ in 0..50 {
     (from, to) = any_ends(edit rng)
-    globe = any_sphere(edit rng)
+    globe = sphere_for_one_leg(edit rng)
 
     // The longest legs round an overshoot by up to 3% of the allowance.
     allowance = model.tolerance * globe.radius().meters
@@ -133,7 +125,7 @@ test "the allowance holds to the last digit" {
 
   // Adding the tolerance to this leg's length rounds up, to a distance that's past it.
   quarter = unit_sphere().great_circle(origin, Position(0.0, 90.0))
-  too_far = past_the_end(quarter, model.tolerance)
+  too_far = moved(quarter.length(), model.tolerance)
   expect too_far.meters - quarter.length().meters > model.tolerance
   expect quarter.point_after(too_far) fails :past_the_end(_)
   expect quarter.point_after(Length.from_meters(too_far.meters.nextafter(0.0))) == quarter.to()
@@ -143,7 +135,7 @@ test "the allowance holds to the last digit" {
 // tolerance. The leg can't tell such a distance from any other that's too long.
 test "on a sphere that's too small for other units, an overshoot is still refused" {
   leg = Sphere(Length.from_meters(1e-320)).great_circle(origin, Position(0.0, 90.0))
-  kept = Length.from_nautical_miles(leg.length().nautical_miles())
+  kept = kept_in_miles(leg.length())
   expect kept.meters > 1.1 * leg.length().meters
   expect leg.point_after(kept) fails :past_the_end(_)
   expect leg.point_after(leg.length()) == leg.to()

@@ -2,8 +2,9 @@
 // number that it quotes.
 
 import sphere { Bearing, Leg, Length, Position, Sphere }
+import ./lengths { km }
 import ./model { unit_sphere }
-import ./passages { km, small_sphere }
+import ./passages { small_sphere }
 
 fn message_of<T, E: Shown>(call: fn() -> T fails E) -> Text {
   _ = call() catch failure { return "{failure}" }

@@ -1,9 +1,10 @@
 import random
 import sphere { Bearing, Leg, Length, Position, Route, Sphere }
 import vectors { vec3 }
+import ./lengths { in_every_unit, kept_in_kilometers, kept_in_miles, km, miles, moved }
 import ./model { rounding, unit_sphere }
 import ./passages {
-  any_route, any_sphere, great_circles, km, over_both_poles, rhumbs, route_a, route_b, small_sphere,
+  any_route, any_sphere, great_circles, over_both_poles, rhumbs, route_a, route_b, small_sphere,
 }
 import ./places
 import ./model_leg { ModelLeg }
@@ -19,11 +20,6 @@ test "the heading turns at each waypoint, and along a great circle" {
   expect heading(route, km(89.999999)) == 90.0 and heading(route, km(149.999999)) == 0.0
 }
 
-fn kept_in_miles(run: Length) -> Length { Length.from_nautical_miles(run.nautical_miles()) }
-fn kept_in_kilometers(run: Length) -> Length { km(run.kilometers()) }
-fn in_every_unit(run: Length) -> List<Length> { [run, kept_in_miles(run), kept_in_kilometers(run)] }
-fn moved(run: Length, meters: F64) -> Length { Length.from_meters(run.meters + meters) }
-
 test "a turn's run gives the new heading after it's been kept in other units" {
   route = rhumbs(Sphere.earth(), [(20.0, 0.0), (20.0, 10.0), (0.0, 10.0)])
   turn = route.runs()[1]
@@ -36,7 +32,7 @@ test "a turn's run gives the new heading after it's been kept in other units" {
 
 test "so does each run of a plan across the Atlantic" {
   plan = great_circles(Sphere.earth(), [(49.7, -6.5), (40.5, -69.4)])
-    .steering_plan_in_whole_minutes(Length.from_nautical_miles(5.0))
+    .steering_plan_in_whole_minutes(miles(5.0))
   for run in plan.runs() {
     expect plan.heading_after(kept_in_miles(run)) == plan.heading_after(run)
   }
@@ -57,8 +53,8 @@ test "a leg that's shorter than the allowance keeps its own heading" {
 
 test "a heading is refused for the same distances as a point" {
   route = route_a()
-  expect heading(route, Length.from_meters(route.length().meters + 2e-9)) == 90.0
-  expect heading(route, Length.from_meters(route.length().meters + 4e-9)) fails :past_the_end(_)
+  expect heading(route, moved(route.length(), 2e-9)) == 90.0
+  expect heading(route, moved(route.length(), 4e-9)) fails :past_the_end(_)
 }
 
 test "a waypoint belongs to the next leg that goes somewhere, or else the last" {

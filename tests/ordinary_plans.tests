@@ -2,9 +2,10 @@
 
 import random
 import sphere { Length, Position, Sphere }
+import ./lengths { miles }
 import ./model { unit_sphere }
 import ./model_leg { ModelLeg }
-import ./passages { great_circles, miles }
+import ./passages { great_circles }
 import ./places
 import ./plans { any_limit, checked_plan, expect_plan, plan_on_earth, stray }
 

@@ -9,9 +9,6 @@ import ./places
 // On this sphere, a degree of arc is a kilometer.
 pub fn small_sphere() -> Sphere { Sphere(Length.from_kilometers(180.0 / pi)) }
 
-pub fn km(kilometers: F64) -> Length { Length.from_kilometers(kilometers) }
-pub fn miles(count: F64) -> Length { Length.from_nautical_miles(count) }
-
 // East along the equator, north up a meridian, and then east along a parallel.
 pub fn route_a() -> Route { route_ending_with(:rhumb(Position(60.0, 150.0))) }
 
@@ -45,8 +42,10 @@ pub fn positions(coordinates: [(F64, F64)]) -> List<Position> {
   coordinates.map(((north, east)) => Position(north, east))
 }
 
-pub fn any_sphere(edit rng: Rng) -> Sphere {
-  Sphere(Length.from_meters((1.0 + rng.float()) * 10.0.powi(rng.below(606) - 300)))
+// A sphere whose radius is from 1e-300 m to about ten to the highest power. By default it's small
+// enough for the length of `any_route` to fit in a float.
+pub fn any_sphere(edit rng: Rng, highest_power: Int = 305) -> Sphere {
+  Sphere(Length.from_meters((1.0 + rng.float()) * 10.0.powi(rng.below(301 + highest_power) - 300)))
 }
 
 // Up to six legs of both kinds. Its waypoints often repeat, straight away or later.

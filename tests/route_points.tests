@@ -2,12 +2,9 @@
 
 import random
 import sphere { Leg, Length, Position, Route, Sphere, Stage }
+import ./lengths { in_every_unit, moved }
 import ./model { rounding, unit_sphere }
 import ./passages { any_route, any_sphere, great_circles, positions, route_a }
-
-fn past_the_end(route: Route, meters: F64) -> Length {
-  Length.from_meters(route.length().meters + meters)
-}
 
 test "a route is divided evenly across its legs" {
   expected = positions([
@@ -31,16 +28,16 @@ test "a waypoint's run gives that waypoint" {
 
 test "a route of three legs has three times a leg's allowance" {
   route = route_a()
-  expect route.point_after(past_the_end(route, each(2e-9, 2.9e-9))) == Position(60.0, 150.0)
-  too_far = past_the_end(route, each(3.1e-9, 4e-9))
+  expect route.point_after(moved(route.length(), each(2e-9, 2.9e-9))) == Position(60.0, 150.0)
+  too_far = moved(route.length(), each(3.1e-9, 4e-9))
   expect route.point_after(too_far) fails :past_the_end(meters) and meters == too_far.meters
 }
 
 test "a leg that goes nowhere adds to the allowance too, to the last digit" {
   route = great_circles(unit_sphere(), [(5.0, 5.0), (5.0, 5.0), (5.0, 5.0)])
   allowance = 2.0 * model.tolerance
-  expect route.point_after(past_the_end(route, allowance)) == route.to()
-  expect route.point_after(past_the_end(route, allowance.nextafter(1.0))) fails :past_the_end(_)
+  expect route.point_after(moved(route.length(), allowance)) == route.to()
+  expect route.point_after(moved(route.length(), allowance.nextafter(1.0))) fails :past_the_end(_)
   expect route.divide(3) == List.filled(4, Position(5.0, 5.0))
 }
 
@@ -121,8 +118,7 @@ fn reversed(globe: Sphere, route: Route) -> Route {
 
 fn expect_arrival(globe: Sphere, route: Route) {
   for length in [route.length(), reversed(globe, route).length()] {
-    in_kilometers = Length.from_kilometers(length.kilometers())
-    for kept in [length, in_kilometers, Length.from_nautical_miles(length.nautical_miles())] {
+    for kept in in_every_unit(length) {
       expect model.angle(route.point_after(kept), route.to()) <= rounding * F64(route.legs().size)
     }
   }

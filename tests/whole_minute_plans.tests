@@ -2,9 +2,10 @@
 
 import random { Rng }
 import sphere { Length, NoWholeMinutePlan, OutOfRange, Position, Route, Sphere }
+import ./lengths { miles }
 import ./model { unit_sphere }
 import ./model_leg { ModelLeg }
-import ./passages { great_circles, miles, positions }
+import ./passages { great_circles, positions }
 import ./places
 import ./plans {
   ample_limit, any_limit, checked_plan, expect_plan, expect_steered, minute, plan_on_earth, stray,
