@@ -23,7 +23,7 @@ test "a leg that curls around a pole can be farthest from its course behind an e
   expect_measured_past_ends([(89.991, 60.0), (89.994, 2.0), (89.993, -162.0), (89.982, 11.0)])
 }
 
-test "so can a leg that goes around the far side of the sphere" {
+test "a leg that goes around the far side of the sphere is farthest from its course there" {
   expect_measured_past_ends([(0.0, 0.0), (0.001, 179.999), (0.005, -0.004), (0.004, 180.001)])
 }
 

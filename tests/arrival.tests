@@ -37,7 +37,7 @@ test "the allowance past the end is an arc of the leg's own sphere" {
   expect_allowance(globe.rhumb(origin, Position(0.0, 90.0)), allowed, refused)
 }
 
-test "a leg that goes nowhere has the allowance too" {
+test "a leg that goes nowhere has the allowance past its end" {
   place = Position(10.0, 10.0)
   expect_allowance(Sphere.earth().great_circle(place, place), allowed: 5e-8, refused: 0.001)
   expect_allowance(Sphere.earth().rhumb(place, place), allowed: 5e-8, refused: 0.001)

@@ -30,7 +30,7 @@ test "a turn's run gives the new heading after it's been kept in other units" {
   expect heading(longer, kept_in_kilometers(longer.runs()[1])) == 180.0
 }
 
-test "so does each run of a plan across the Atlantic" {
+test "each run of a plan across the Atlantic gives the same heading in nautical miles" {
   plan = great_circles(Sphere.earth(), [(49.7, -6.5), (40.5, -69.4)])
     .steering_plan_in_whole_minutes(miles(5.0))
   for run in plan.runs() {
@@ -38,7 +38,7 @@ test "so does each run of a plan across the Atlantic" {
   }
 }
 
-test "so does a run that's small enough to lose several digits in them" {
+test "a run that loses several digits in other units still gives its waypoint's heading" {
   globe = Sphere(Length.from_meters(1.4e-298))
   route = great_circles(globe, [(90.0 - 4e-12, 0.0), (90.0 - 1e-12, 0.0), (80.0, 100.0)])
   for run in in_every_unit(route.runs()[1]) {
@@ -145,7 +145,7 @@ test "a waypoint that's within the allowance of a pole keeps its own heading" {
   for run in in_every_unit(after.runs()[1]) { expect heading(after, run) == 100.0 }
 }
 
-test "so does a pole that's within the allowance of a waypoint" {
+test "a pole that's within the allowance of a waypoint keeps its own heading" {
   (beside, beyond) = each((0.0, 180.0), (180.0, -100.0))
   route = great_circles(Sphere.earth(), [(-80.0, 0.0), (90.0 - 1.5e-12, beside), (80.0, beyond)])
   at_pole = route.progress(Position(90.0, 0.0)).run

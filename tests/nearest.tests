@@ -26,7 +26,7 @@ test "the nearest point is abreast of the bystander" {
   expect nearest.distance.meters.is_near(pi / 6.0, rounding)
 }
 
-test "it's an end if the leg stops short" {
+test "the nearest point is an end if the leg stops short" {
   expect nearest_on_equator(Position(5.0, each(10.0, 0.0, -149.0))).position == Position(0.0, 10.0)
   expect nearest_on_equator(Position(5.0, each(60.0, -151.0))).position == Position(0.0, 50.0)
 }

@@ -68,7 +68,7 @@ test "the smallest sphere refuses a limit of 0, and takes any other" {
   expect route.steering_plan(Length.from_meters(each(5e-324, F64.max_value()))).legs().size == 2
 }
 
-test "any great circle's plan stays within its limit, and has no turn to spare" (seed: u32) {
+test "any great circle's plan keeps to its limit, with no turn to spare" (seed: u32) {
   var rng = random.new(seed)
   for _ in 0..3 {
     (from, to) = places.leg_ends(edit rng)
@@ -76,7 +76,7 @@ test "any great circle's plan stays within its limit, and has no turn to spare" 
   }
 }
 
-test "so does any plan that crosses the equator, where straying rises and falls" (seed: u32) {
+test "any plan across the equator keeps to its limit, though straying rises and falls" (seed: u32) {
   var rng = random.new(seed)
   from = Position(-60.0 * rng.float(), 0.0)
   to = Position(60.0 * rng.float(), 179.0 * rng.float())
@@ -86,7 +86,7 @@ test "so does any plan that crosses the equator, where straying rises and falls"
   }
 }
 
-test "so does any plan over or beside a pole, down to the least limit" (seed: u32) {
+test "any plan over or beside a pole keeps to its limit, down to the least one" (seed: u32) {
   var rng = random.new(seed)
   (from, to) = places.polar_pair(edit rng)
   expect_plan(:ordinary, from, to, any_limit(edit rng, least: 1e-7))

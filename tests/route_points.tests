@@ -134,7 +134,7 @@ test "any route's length reaches its end, however it was measured and kept" (see
 
 // A plain sum would round each short leg the same way, and by far more after the long legs than
 // before them.
-test "a route of thousands of legs reaches its end too" {
+test "the length of a route of thousands of legs reaches its end" {
   long = List.filled_by(2000, at => (0.0, 170.0 * F64(at % 2)))
   short = List.filled_by(2000, at => (0.0, 0.3 * F64(at % 2)))
   expect_arrival(Sphere.earth(), great_circles(Sphere.earth(), each(long + short, short + long)))

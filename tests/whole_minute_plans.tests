@@ -96,13 +96,13 @@ test "a plan's runs, headings and progress are those between its waypoints" {
   expect by_hand.progress(Position(-44.0, 70.0)) == plan.progress(Position(-44.0, 70.0))
 }
 
-test "a plan over a pole turns at the pole" {
+test "a whole-minute plan over a pole turns at the pole" {
   limit = each(miles(5.0), miles(1e4), Length.from_meters(0.7))
   expect plan_on_earth(:whole_minutes, (80.123, 0.0), (80.456, 180.0), limit).waypoints()
     == positions([(80.123, 0.0), (90.0, 0.0), (80.456, 180.0)])
 }
 
-test "so does a plan that passes within a minute of one" {
+test "a whole-minute plan turns at a pole that its leg passes within a minute of" {
   expect plan_on_earth(:whole_minutes, (-80.0, 0.0), (-80.0, 179.9), miles(5.0)).waypoints()
     == positions([(-80.0, 0.0), (-90.0, 0.0), (-80.0, 179.9)])
 }
@@ -154,7 +154,7 @@ test "a long leg that's almost due south has a plan, if a meridian lies near eno
   ) succeeds
 }
 
-test "such a leg is refused if no turns keep to the limit" {
+test "a long leg that's almost along a meridian is refused if no turns keep to the limit" {
   (from, to, meters) = each(
     ((52.0, -29.9855), (-77.0, -29.9665), 160.0),
     (
@@ -196,14 +196,14 @@ test "a minute is the same angle on a sphere of any size" {
       .waypoints()
 }
 
-test "any great circle's plan stays within its limit, and has no turn to spare" (seed: u32) {
+test "any great circle's whole-minute plan keeps to its limit, with no turn to spare" (seed: u32) {
   var rng = random.new(seed)
   (from, to) = places.leg_ends(edit rng)
   expect_plan(:whole_minutes, from, to, any_limit(edit rng, least: ample_limit))
   expect_plan(:whole_minutes, from, to, Length.from_meters(ample_limit))
 }
 
-test "so does any plan whose limit is just too tight for one leg" (seed: u32) {
+test "any whole-minute plan keeps to a limit that's just too tight for one leg" (seed: u32) {
   var rng = random.new(seed)
   (from, to) = places.leg_ends(edit rng)
   whole = stray(ModelLeg(from, to), unit_sphere().rhumb(from, to) catch _ { return })
@@ -215,7 +215,7 @@ test "so does any plan whose limit is just too tight for one leg" (seed: u32) {
   )
 }
 
-test "so does any plan that's within a few minutes of a pole" (seed: u32) {
+test "any whole-minute plan within a few minutes of a pole keeps to its limit" (seed: u32) {
   var rng = random.new(seed)
   for _ in 0..5 {
     [from, to] = List.filled_by(2, _ => {
@@ -226,7 +226,7 @@ test "so does any plan that's within a few minutes of a pole" (seed: u32) {
   }
 }
 
-test "so does any plan over or beside a pole, down to the least limit" (seed: u32) {
+test "any whole-minute plan over or beside a pole keeps to even the least limit" (seed: u32) {
   var rng = random.new(seed)
   (from, to) = places.polar_pair(edit rng)
   expect_plan(:whole_minutes, from, to, any_limit(edit rng, least: 1e-7))
