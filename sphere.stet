@@ -65,7 +65,6 @@ pub fn Sphere.distance(self, from: Position, to: Position) -> Length {
 // The shortest route. It fails with `:opposite_ends` if every direction is equally short.
 pub fn Sphere.great_circle(self, from: Position, to: Position) -> GreatCircleLeg
     fails NoSingleAnswer {
-  claim if are_opposite(from, to, within: 0.0) { fails :opposite_ends }
   claim if are_opposite(from, to, within: 1e-12) { fails :opposite_ends }
   claim if not are_opposite(from, to, within: 1e-12) { succeeds }
   claim if succeeds {
@@ -78,7 +77,6 @@ pub fn Sphere.great_circle(self, from: Position, to: Position) -> GreatCircleLeg
 // The shortest route that holds one heading. It fails with `:opposite_ends` or `:east_or_west` if
 // there's more than one.
 pub fn Sphere.rhumb(self, from: Position, to: Position) -> RhumbLeg fails NoSingleAnswer {
-  claim if are_opposite(from, to, within: 0.0) { fails :opposite_ends }
   claim if are_opposite(from, to, within: 1e-12) { fails :opposite_ends }
   claim if not are_opposite(from, to, within: 1e-12) {
     if are_half_a_turn_apart(from, to, within: 1e-12) and not has_pole(from, to) {

@@ -1,6 +1,7 @@
 import random { Rng }
 import ./courses { course_between, rhumb_between }
 import ./nearest
+import ./view { View }
 
 // Its angle from a pole, a meridian or the equator may be as small as a corridor's width.
 fn any_course(edit rng: Rng) -> GreatCircleLeg {
@@ -22,6 +23,15 @@ fn small(edit rng: Rng, most: F64) -> F64 { most * 10.0.pow(-6.0 * rng.float()) 
 
 fn any_sign(edit rng: Rng) -> F64 {
   if rng.chance(0.5) { 1.0 } else { -1.0 }
+}
+
+// The place that's `offset` degrees to the left of a point of a course.
+fn beside(course: GreatCircleLeg, fraction: F64, offset: F64) -> Position {
+  forward = View.of(course.to(), observer: course.from()).level.normalize_or_zero()
+  (sine, cosine) = sin_cos(fraction * course.arc())
+  (aside, ahead) = sin_cos(offset)
+  level = forward.scale(ahead * sine) + vec2(-forward.y, forward.x).scale(aside)
+  View { level, up: ahead * cosine }.target(observer: course.from())
 }
 
 // How far the rhumb leg between two marks gets from the course's circle.
@@ -65,7 +75,7 @@ test "one mark sees another just when the rhumb leg between them is in the strip
     first = if rng.chance(0.3) { 0.0 } else { rng.float() }
     last = if rng.chance(0.3) { 1.0 } else { first + (1.0 - first) * rng.float() }
     [from, to] = [first, last].map(fraction => {
-      Mark { fraction, position: course.beside(fraction, reach * (2.0 * rng.float() - 1.0)) }
+      Mark { fraction, position: beside(course, fraction, reach * (2.0 * rng.float() - 1.0)) }
     }) else panic("two marks")
 
     expect_sight(course, from, to)

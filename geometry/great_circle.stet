@@ -103,14 +103,6 @@ internal fn GreatCircleLeg.ends_of_axis(self) -> (Position, Position) {
   )
 }
 
-// The place that's `offset` degrees to the left of a point of a leg that goes somewhere.
-internal fn GreatCircleLeg.beside(self, fraction: Fraction, offset: F64) -> Position {
-  (sine, cosine) = sin_cos(fraction * @arc)
-  (aside, ahead) = sin_cos(offset)
-  level = @departure.scale(ahead * sine) + vec2(-@departure.y, @departure.x).scale(aside)
-  View { level, up: ahead * cosine }.target(observer: @from)
-}
-
 // Where the leg passes within the tolerance of a pole between its ends, and the heading on leaving
 // that pole.
 internal fn GreatCircleLeg.over_pole(self) -> (Fraction, Bearing)? {

@@ -1,6 +1,7 @@
 // Legs that hold one compass heading, which are straight lines on a Mercator chart.
 
 import vectors { Vec2, vec2 }
+import ./bisection { around_sign_change }
 import ./degrees { cos, sin, tolerance }
 import ./leg { Fraction, Leg }
 import ./measures { Bearing, Latitude, Length }
@@ -9,26 +10,24 @@ import ./radius { Radius }
 import ./reason { NoSingleAnswer }
 import ./view { View }
 
-const float_precision_bits = 53
-
 pub type RhumbLeg {
   from: Position,
   to: Position,
   radius: Radius,
   // The degrees of arc that the leg covers to the east (x) and to the north (y).
-  run: Vec2<F64>,
+  displacement: Vec2<F64>,
 }
 
 pub fn between(from: Position, to: Position, radius: Radius) -> RhumbLeg fails NoSingleAnswer {
   if from.is_opposite(to) { fail :opposite_ends }
   if not has_pole(from, to) and from.is_on_opposite_meridian(to) { fail :east_or_west }
-  RhumbLeg { from, to, radius, run: run_between(from, to) }
+  RhumbLeg { from, to, radius, displacement: displacement_between(from, to) }
 }
 
 // The length of a shortest rhumb line, in degrees of arc.
 pub fn arc_between(from: Position, to: Position) -> F64 {
-  run = run_between(from, to)
-  run.x.hypot(run.y)
+  displacement = displacement_between(from, to)
+  displacement.x.hypot(displacement.y)
 }
 
 pub RhumbLeg is Leg {
@@ -36,8 +35,8 @@ pub RhumbLeg is Leg {
   fn to(self) -> Position { @to }
   fn length(self) -> Length { @radius.length_of(@arc()) }
   fn radius(self) -> Radius { @radius }
-  fn arc(self) -> F64 { @run.x.hypot(@run.y) }
-  fn goes_somewhere(self) -> Bool { @run.length() > tolerance }
+  fn arc(self) -> F64 { @displacement.x.hypot(@displacement.y) }
+  fn goes_somewhere(self) -> Bool { @displacement.length() > tolerance }
   fn heading_at(self, _fraction: Fraction) -> Bearing fails NoSingleAnswer { @bearing() }
 
   fn point_between_ends(self, fraction: Fraction) -> Position {
@@ -52,7 +51,7 @@ pub RhumbLeg is Leg {
     (latitude, longitude) = @coordinates(fraction)
     turned = Position.computed(bystander.latitude.degrees, bystander.longitude.degrees - longitude)
     seen = View.of(turned, observer: Position.computed(latitude, 0.0))
-    @run.normalize_or_zero().dot(seen.level)
+    @displacement.normalize_or_zero().dot(seen.level)
   }
 
   fn dip_between_ends(self, bystander: Position) -> Fraction? {
@@ -77,10 +76,10 @@ fn RhumbLeg.coordinates(self, fraction: Fraction) -> (F64, F64) {
   (first, last) = (@from.latitude.degrees, @to.latitude.degrees)
 
   // Rounding mustn't carry the point past an end, where there may be a pole.
-  latitude = (first + fraction * @run.y).clamp(min(first, last), max(first, last))
+  latitude = (first + fraction * @displacement.y).clamp(min(first, last), max(first, last))
   if @from.is_pole() { return (latitude, @to.longitude.degrees) }
   if @to.is_pole() { return (latitude, @from.longitude.degrees) }
-  (latitude, @from.longitude.degrees + fraction * @run.x * mean_stretch(first, latitude))
+  (latitude, @from.longitude.degrees + fraction * @displacement.x * mean_stretch(first, latitude))
 }
 
 // Over 0 if any dip comes after this point, and under 0 if it comes before.
@@ -93,30 +92,20 @@ fn RhumbLeg.side_of_dip(self, fraction: Fraction, bystander: Position) -> F64 {
   middle = @from.longitude.degrees + @from.longitude_gap(@to) / 2.0
   middle_offset = (middle - bystander.longitude.degrees + 180.0).floor_mod(360.0) - 180.0
   offset = middle_offset + (@coordinates(fraction).1 - middle)
-  if offset.abs() <= 90.0 { @closing_rate(fraction, bystander) } else { -offset * @run.x.sign() }
-}
-
-// The fractions just before and after a value stops being over 0. It has to start over 0 and end
-// under it.
-pub fn around_sign_change(value_at: fn(Fraction) -> F64) -> (Fraction, Fraction) {
-  var before: Fraction = 0.0, after: Fraction = 1.0
-  for _ in 0..float_precision_bits {
-    invariant 0.0 <= before <= 1.0 and 0.0 <= after <= 1.0
-
-    middle: Fraction = (before + after) / 2.0
-    if value_at(middle) > 0.0 { before = middle } else { after = middle }
+  if offset.abs() <= 90.0 {
+    @closing_rate(fraction, bystander)
+  } else {
+    -offset * @displacement.x.sign()
   }
-
-  (before, after)
 }
 
 // The heading that's held for the whole leg.
 pub fn RhumbLeg.bearing(self) -> Bearing fails NoSingleAnswer {
   if not @goes_somewhere() { fail :same_place }
-  Bearing.toward(@run)
+  Bearing.toward(@displacement)
 }
 
-fn run_between(from: Position, to: Position) -> Vec2<F64> {
+fn displacement_between(from: Position, to: Position) -> Vec2<F64> {
   (first, last) = (from.latitude.degrees, to.latitude.degrees)
 
   // Other headings reach a pole too, in a spiral, but the meridian is the shortest.
