@@ -12,9 +12,6 @@ import ./view { arc_between }
 // A share of a leg's length.
 pub type Fraction = F64 where 0.0 <= it <= 1.0
 
-// A waypoint on or beside a leg, and how much of the leg comes before it.
-pub data Mark { fraction: Fraction, position: Position }
-
 pub trait Leg {
   from(self) -> Position
   to(self) -> Position

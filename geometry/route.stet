@@ -4,13 +4,13 @@ import math { ExactSum }
 import ./degrees { tolerance }
 import ./leg { Fraction, Leg, share }
 import ./measures { Bearing, Latitude, Length, OutOfRange }
-import ./minutes { is_at_whole_minutes }
+import ./planning/minutes { is_at_whole_minutes }
 import ./position { Position }
 import ./progress { Progress }
 import ./radius { Radius }
 import ./reason { NoSingleAnswer, NoSingleLeg, NoWholeMinutePlan }
 import ./route_leg { RouteLeg, Spot, Stage }
-import ./steering
+import ./planning/steering
 
 pub type Route {
   radius: Radius,

@@ -1,6 +1,6 @@
+import ../leg { Leg }
+import ../position { Position }
 import ./courses { course_between }
-import ./leg { Leg }
-import ./position { Position }
 
 test "a way goes as far as it can, and backs out of dead ends and legs that don't fit" {
   course = course_between(Position(0.0, 0.0), Position(0.0, 5.0))

@@ -7,11 +7,12 @@
 
 import math { pi }
 import vectors { Vec2, vec2 }
-import ./bisection { around_sign_change }
-import ./degrees { acos, sin_cos }
-import ./great_circle { GreatCircleLeg }
-import ./leg { Leg, Mark }
-import ./position { Position }
+import ../bisection { around_sign_change }
+import ../degrees { acos, sin_cos }
+import ../great_circle { GreatCircleLeg }
+import ../leg { Leg }
+import ../position { Position }
+import ./mark { Mark }
 
 pub type Corridor {
   // The angle of the course's start, and the course's length.

@@ -1,9 +1,10 @@
 // Places beside a great-circle leg whose latitudes and longitudes are whole minutes.
 
-import ./degrees { acos, sin, sin_cos }
-import ./great_circle { GreatCircleLeg }
-import ./leg { Leg, Mark, share }
-import ./position { Position }
+import ../degrees { acos, sin, sin_cos }
+import ../great_circle { GreatCircleLeg }
+import ../leg { Leg, share }
+import ../position { Position }
+import ./mark { Mark }
 
 pub const minutes_per_degree = 60.0
 

@@ -1,15 +1,16 @@
 // Rhumb legs that stay near a great-circle leg.
 
+import ../degrees { tolerance }
+import ../great_circle { GreatCircleLeg }
+import ../leg { Fraction, Leg }
+import ../measures { Length, OutOfRange }
+import ../nearest
+import ../position { Position }
+import ../radius { Radius }
+import ../rhumb { RhumbLeg }
 import ./corridor { Corridor }
-import ./degrees { tolerance }
-import ./great_circle { GreatCircleLeg }
-import ./leg { Fraction, Leg, Mark }
-import ./measures { Length, OutOfRange }
+import ./mark { Mark }
 import ./minutes { is_at_whole_minutes, minutes_per_degree }
-import ./nearest
-import ./position { Position }
-import ./radius { Radius }
-import ./rhumb { RhumbLeg }
 import ./way
 
 // The least limit, as a share of the radius.

@@ -1,7 +1,7 @@
 import random { Rng }
+import ../nearest
+import ../view { View }
 import ./courses { course_between, rhumb_between }
-import ./nearest
-import ./view { View }
 
 // Its angle from a pole, a meridian or the equator may be as small as a corridor's width.
 fn any_course(edit rng: Rng) -> GreatCircleLeg {

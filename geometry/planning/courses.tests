@@ -1,10 +1,10 @@
 // Legs on the unit sphere, for the tests of the planners' parts.
 
-import ./great_circle { GreatCircleLeg }
-import ./measures { Length }
-import ./position { Position }
-import ./radius { Radius }
-import ./rhumb { RhumbLeg }
+import ../great_circle { GreatCircleLeg }
+import ../measures { Length }
+import ../position { Position }
+import ../radius { Radius }
+import ../rhumb { RhumbLeg }
 
 fn unit_radius() -> Radius { Radius(Length.from_meters(1.0)) }
 

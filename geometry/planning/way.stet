@@ -2,7 +2,7 @@
 
 import vectors { vec2 }
 import ./corridor { Corridor, Point, Sight }
-import ./leg { Mark }
+import ./mark { Mark }
 
 // A course can have over 50,000 marks, which makes about as many batches as there are marks in one.
 const batch_size = 256
