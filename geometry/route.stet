@@ -5,12 +5,14 @@ import ./degrees { tolerance }
 import ./leg { Fraction, Leg, share }
 import ./measures { Bearing, Latitude, Length, OutOfRange }
 import ./planning/minutes { is_at_whole_minutes }
+import ./planning/ordinary
+import ./planning/steering { limit_in_degrees }
+import ./planning/whole_minutes
 import ./position { Position }
 import ./progress { Progress }
 import ./radius { Radius }
 import ./reason { NoSingleAnswer, NoSingleLeg, NoWholeMinutePlan }
 import ./route_leg { RouteLeg, Spot, Stage }
-import ./planning/steering
 
 pub type Route {
   radius: Radius,
@@ -239,11 +241,11 @@ pub fn Route.steering_plan(self, limit: Length) -> Route fails OutOfRange {
     every leg in result.legs { leg is :rhumb(_) }
   }
 
-  leeway = steering.leeway(limit, @radius, :on_course)
+  degrees = limit_in_degrees(limit, @radius)
   var legs = List<RouteLeg>()
   for leg in @legs {
     match leg {
-      :great_circle(course) => for steady in steering.legs_along(course, leeway) {
+      :great_circle(course) => for steady in ordinary.legs_along(course, degrees) {
         legs.push(:rhumb(steady))
       }
       :rhumb(_) => legs.push(leg)
@@ -278,7 +280,7 @@ pub fn Route.steering_plan_in_whole_minutes(self, limit: Length) -> Route
     every waypoint in @waypoints { result.has_waypoint(waypoint) }
   }
 
-  leeway = steering.leeway(limit, @radius, :whole_minutes)
+  degrees = limit_in_degrees(limit, @radius)
   var legs = List<RouteLeg>()
 
   // The index of the last of the plan's legs for each of the route's.
@@ -293,7 +295,7 @@ pub fn Route.steering_plan_in_whole_minutes(self, limit: Length) -> Route
 
     match leg {
       :great_circle(course) => {
-        steered = steering.whole_minute_legs_along(course, leeway)
+        steered = whole_minutes.legs_along(course, degrees)
           else fail NoWholeMinutePlan { leg: index }
         legs.append(steered.map(steady => :rhumb(steady)))
       }

@@ -1,5 +1,10 @@
 import random
+import ../nearest
 import ./courses { course_between, rhumb_between }
+
+fn fits(course: GreatCircleLeg, leg: RhumbLeg, leeway: F64) -> Bool {
+  WholeMinutePlanner { course, leeway }.fits(leg)
+}
 
 // The search seldom picks a leg that passes behind an end of its course, so this tries such a leg
 // on the check itself.
@@ -14,9 +19,9 @@ fn expect_measured_past_ends(ends: [(F64, F64)]) {
 
   arcs = leg.divide(1000).map(point => nearest.choose(course, point).arc)
   farthest = arcs.max() else panic("a leg has points")
-  expect stray(course, leg) < 0.99 * farthest
-  expect not stays_near(course, leg, 0.9999 * farthest, :whole_minutes)
-  expect stays_near(course, leg, 1.0001 * farthest, :whole_minutes)
+  expect stray_sideways(course, leg) < 0.99 * farthest
+  expect not fits(course, leg, 0.9999 * farthest)
+  expect fits(course, leg, 1.0001 * farthest)
 }
 
 test "a leg that curls around a pole can be farthest from its course behind an end" {
@@ -54,9 +59,7 @@ fn in_minutes(degrees: F64) -> Int { (degrees * 60.0).round().to_int() else pani
 fn has_a_plan(course: GreatCircleLeg, leeway: F64) -> Bool {
   var reached: List<Position> = [course.from()]
   for turn in every_turn(course, leeway) + [course.to()] {
-    is_reached = reached.reversed().any(from => {
-      stays_near(course, rhumb_between(from, turn), leeway, :whole_minutes)
-    })
+    is_reached = reached.reversed().any(from => { fits(course, rhumb_between(from, turn), leeway) })
 
     if is_reached { reached.push(turn) }
   }
@@ -72,11 +75,11 @@ test "a plan in whole minutes is refused just when trying every turn finds none"
   course = course_between(from, to)
 
   // One leg is never enough, and most of these limits are close to the tightest that has a plan.
-  whole = stray(course, rhumb_between(from, to))
-  leeway = min(whole, 0.4 / 60.0) * (0.1 + 0.89 * rng.float())
-  if whole_minute_legs_along(course, leeway) is none {
-    expect not has_a_plan(course, turn_share * leeway)
+  whole = stray_sideways(course, rhumb_between(from, to))
+  limit = min(whole, 0.4 / 60.0) * (0.1 + 0.89 * rng.float())
+  if legs_along(course, limit) is none {
+    expect not has_a_plan(course, Margins(limit).marks)
   } else {
-    expect has_a_plan(course, leeway)
+    expect has_a_plan(course, Margins(limit).leeway)
   }
 }
