@@ -18,6 +18,10 @@ fn poles_passed(legs: [RouteLeg], runs: [Length]) -> List<PolePassed> {
   poles
 }
 
+// A waypoint or a pole that a distance counts as being at: how many meters it's off by, and the
+// heading that the route leaves on.
+data Turn { gap: F64, heading: Bearing }
+
 // The heading after covering a distance along the route. At a waypoint, it's that of the leg that
 // the waypoint belongs to, and so it is just short of one, by up to 1e-12 degrees of arc for each
 // leg. That near to either side of a pole that a great circle passes over, it's the heading on
@@ -25,46 +29,68 @@ fn poles_passed(legs: [RouteLeg], runs: [Length]) -> List<PolePassed> {
 pub fn Route.heading_after(self, distance: Length) -> Bearing fails OutOfRange | NoSingleAnswer {
   claim (fails OutOfRange.past_the_end(_)) == @is_overshot_by(distance)
 
-  waypoint = @nearest_run(distance)
+  spot = @spot_after(distance)
+  match (@turn_at_waypoint(distance, spot.leg), @turn_at_pole(distance)) {
+    (some(waypoint), some(pole)) => if waypoint.gap <= pole.gap {
+      waypoint.heading
+    } else {
+      pole.heading
+    }
+    (some(waypoint), none) => waypoint.heading
+    (none, some(pole)) => pole.heading
+    (none, none) => @heading_at(spot)
+  }
+}
+
+// A distance is at the nearest waypoint if it's that waypoint's run in any unit, or is short of
+// that run by no more than the allowance.
+fn Route.turn_at_waypoint(self, distance: Length, leg: Size) -> Turn? fails NoSingleAnswer {
+  require leg < @legs.size
+
+  waypoint = @nearest_waypoint(distance, leg)
+  run = @runs[waypoint]
 
   // A run can come back from other units too long, as well as too short. Beside a pole, a last
   // digit is enough to swing a great circle's heading.
-  if waypoint.may_come_back_as(distance) { return @heading_at(waypoint) }
-
-  short_by = waypoint.meters - distance.meters
-  is_turning = 0.0 <= short_by <= @allowance()
-  if @nearest_pole(distance) is some(pole) {
-    gap = (pole.run - distance.meters).abs()
-    if gap <= @allowance() and not (is_turning and short_by <= gap) { return pole.heading }
-  }
-
-  @heading_at(if is_turning { waypoint } else { distance })
+  gap = if run.may_come_back_as(distance) { 0.0 } else { run.meters - distance.meters }
+  if 0.0 <= gap <= @allowance() { Turn { gap, heading: @heading_from(waypoint) } } else { none }
 }
 
-fn Route.nearest_pole(self, distance: Length) -> PolePassed? {
+// A distance is at the nearest pole if it's within the allowance on either side.
+fn Route.turn_at_pole(self, distance: Length) -> Turn? {
   passed = @poles.partition_point(pole => pole.run <= distance.meters)
-  @poles[max(passed - 1, 0)..].first_items(2).min_by(pole => (pole.run - distance.meters).abs())
+  pole = try @poles[max(passed - 1, 0)..].first_items(2)
+    .min_by(each => (each.run - distance.meters).abs())
+  gap = (pole.run - distance.meters).abs()
+  if gap <= @allowance() { Turn { gap, heading: pole.heading } } else { none }
 }
 
-// The waypoint's run that's nearest to a distance. A tie goes to the later one.
-fn Route.nearest_run(self, distance: Length) -> Length fails OutOfRange {
-  leg = @spot_after(distance).leg
-  (start, end) = (@runs[leg], @runs[leg + 1])
-  if distance.meters - start.meters < end.meters - distance.meters { start } else { end }
+// The index of the waypoint whose run is nearest to a distance that falls on some leg. A tie goes
+// to the last of them, except at the route's start.
+fn Route.nearest_waypoint(self, distance: Length, leg: Size) -> Size {
+  require leg < @legs.size
+
+  claim result <= @legs.size
+
+  (start, end) = (@runs[leg].meters, @runs[leg + 1].meters)
+  if distance.meters == 0.0 or distance.meters - start < end - distance.meters { return leg }
+  leg + 1 + @runs[leg + 2..].partition_point(run => run.meters <= end)
 }
 
-fn Route.heading_at(self, distance: Length) -> Bearing fails NoSingleAnswer {
-  spot = spot_among(@runs, distance.meters, run => run.meters)
-  owner = @owner_of(spot)
+// The heading of the leg that a waypoint belongs to, at the end that's nearer to it.
+fn Route.heading_from(self, waypoint: Size) -> Bearing fails NoSingleAnswer {
+  require waypoint <= @legs.size
 
-  // If another leg owns the spot, the spot is at that leg's nearer end.
-  fraction: Fraction = if owner == spot.leg {
-    spot.fraction
-  } else if owner > spot.leg {
-    0.0
-  } else {
-    1.0
-  }
+  owner = @owners[waypoint]
+  @legs[owner].heading_at(if owner >= waypoint { 0.0 } else { 1.0 })
+}
 
-  @legs[owner].heading_at(fraction)
+fn Route.heading_at(self, spot: Spot) -> Bearing fails NoSingleAnswer {
+  require spot.leg < @legs.size
+
+  if spot.fraction == 1.0 { return @heading_from(spot.leg + 1) }
+
+  // A leg that doesn't own its start goes nowhere, so all of it is at that waypoint.
+  if @owners[spot.leg] != spot.leg { return @heading_from(spot.leg) }
+  @legs[spot.leg].heading_at(spot.fraction)
 }
