@@ -5,6 +5,7 @@ part route/headings, route/plans, route/points, route/spots
 
 import math { ExactSum }
 import ./degrees { tolerance }
+import ./great_circle { GreatCircleLeg }
 import ./leg { Fraction, Leg, share }
 import ./measures { Bearing, Latitude, Length, OutOfRange }
 import ./planning/minutes { is_at_whole_minutes }
@@ -15,6 +16,7 @@ import ./position { Position }
 import ./progress { Progress }
 import ./radius { Radius }
 import ./reason { NoSingleAnswer, NoSingleLeg, NoWholeMinutePlan }
+import ./rhumb { RhumbLeg }
 import ./route_leg { RouteLeg, Spot, Stage }
 
 pub type Route {

@@ -12,17 +12,7 @@ pub fn Route.steering_plan(self, limit: Length) -> Route fails OutOfRange {
   }
 
   degrees = limit_in_degrees(limit, @radius)
-  var legs = List<RouteLeg>()
-  for leg in @legs {
-    match leg {
-      :great_circle(course) => for steady in ordinary.legs_along(course, degrees) {
-        legs.push(:rhumb(steady))
-      }
-      :rhumb(_) => legs.push(leg)
-    }
-  }
-
-  joining(@from(), legs, @radius)
+  joining(@from(), @steered_legs((course, _) => ordinary.legs_along(course, degrees)), @radius)
 }
 
 // A steering plan whose added waypoints are at whole minutes of latitude and longitude, within a
@@ -51,6 +41,19 @@ pub fn Route.steering_plan_in_whole_minutes(self, limit: Length) -> Route
   }
 
   degrees = limit_in_degrees(limit, @radius)
+  legs = @steered_legs((course, index) => {
+    whole_minutes.legs_along(course, degrees) else fail NoWholeMinutePlan { leg: index }
+  })
+
+  joining(@from(), legs, @radius)
+}
+
+// The route's legs, with each great circle replaced by the rhumb legs that `steer` gives for it and
+// its index.
+fn Route.steered_legs<E>(
+  self,
+  steer: fn(GreatCircleLeg, Int) -> List<RhumbLeg> fails E,
+) -> List<RouteLeg> fails E {
   var legs = List<RouteLeg>()
 
   // The index of the last of the plan's legs for each of the route's.
@@ -61,21 +64,15 @@ pub fn Route.steering_plan_in_whole_minutes(self, limit: Length) -> Route
       0 <= end < legs.size and identical(legs[end].to(), @waypoints[at + 1])
     }
 
-    invariant every kept in legs { is_at_whole_minutes(kept.to()) or @has_waypoint(kept.to()) }
-
     match leg {
-      :great_circle(course) => {
-        steered = whole_minutes.legs_along(course, degrees)
-          else fail NoWholeMinutePlan { leg: index }
-        legs.append(steered.map(steady => :rhumb(steady)))
-      }
+      :great_circle(course) => legs.append(steer(course, index).map(steady => :rhumb(steady)))
       :rhumb(_) => legs.push(leg)
     }
 
     spec ends += [legs.size - 1]
   }
 
-  joining(@from(), legs, @radius)
+  legs
 }
 
 spec fn Route.has_waypoint(self, place: Position) -> Bool {
