@@ -82,6 +82,22 @@ test "one mark sees another just when the rhumb leg between them is in the strip
   }
 }
 
+test "a patch is only hidden if each of its points is" (seed: u32) {
+  var rng = random.new(seed)
+  for _ in 0..50 {
+    (course, width) = (any_course(edit rng), small(edit rng, 1.0))
+    (corridor, middle, spread) = (Corridor(course, width), rng.float(), small(edit rng, 1.0))
+    points = List.filled_by(5, _ => {
+      fraction = middle + spread * (rng.float() - middle)
+      position = beside(course, fraction, width * (2.0 * rng.float() - 1.0))
+      corridor.point_of(Mark { fraction, position })
+    })
+
+    sight = corridor.sight_from(corridor.point_of(Mark { fraction: 0.0, position: course.from() }))
+    if sight.hides_all(Patch.around(points)) { expect not points.any(point => sight.has(point)) }
+  }
+}
+
 test "a wall that doubles back hides nothing beyond the pole" {
   course = course_between(Position(29.5, 28.2), Position(0.0, -160.2))
   from = Mark { fraction: 0.24, position: course.point(0.24) }

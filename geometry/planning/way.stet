@@ -1,7 +1,6 @@
 // The search for a way along a corridor, from one mark to another.
 
-import vectors { vec2 }
-import ./corridor { Corridor, Point, Sight }
+import ./corridor { Corridor, Patch, Point, Sight }
 import ./mark { Mark }
 
 // A course can have over 50,000 marks, which makes about as many batches as there are marks in one.
@@ -60,23 +59,16 @@ fn Stop.new(index: Int, mark: Mark, corridor: Corridor) -> Stop {
   Stop { index, mark, point: corridor.point_of(mark) }
 }
 
-// What's left of the stops from one index to another, and the corners of a box around them.
-data Batch { first: Int, last: Int, stops: List<Stop>, corners: List<Point> }
+// What's left of the stops from one index to another, and a patch around them.
+data Batch { first: Int, last: Int, stops: List<Stop>, patch: Patch }
 
 fn Batch.new(stops: [Stop]) -> Batch {
   start = stops.first() else panic("a batch has a stop")
-  var low = start.point.at, high = start.point.at
-  for stop in stops {
-    low = low.min(stop.point.at)
-    high = high.max(stop.point.at)
-  }
-
-  corners = [low, vec2(low.x, high.y), vec2(high.x, low.y), high]
   Batch {
     first: start.index,
     last: stops[stops.size - 1].index,
     stops: copy stops,
-    corners: corners.map(at => Point { angle: start.point.angle, at }),
+    patch: Patch.around(stops.map(stop => stop.point)),
   }
 }
 
@@ -93,5 +85,5 @@ fn Lookout.sees(self, stop: Stop) -> Bool { stop.index > @index and @sight.has(s
 
 fn Lookout.sees_any_of(self, batch: Batch) -> Bool {
   if batch.last <= @index or batch.stops.is_empty() { return false }
-  not @sight.hides_all(batch.corners) and batch.stops.any(stop => @sees(stop))
+  not @sight.hides_all(batch.patch) and batch.stops.any(stop => @sees(stop))
 }
