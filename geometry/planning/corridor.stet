@@ -1,6 +1,6 @@
 // The strip between two walls on either side of a great-circle leg, drawn on a Mercator chart.
 // Rhumb legs are straight there, so one that stays in the strip is a line of sight, and it takes
-// only a few multiplications to test one.
+// only a few multiplications to test one. whole_minutes.stet says how the search uses that.
 //
 // A place in the strip is known in two ways. Its position on the chart settles what's in line with
 // what, and the angle at which it's abreast of the course settles what comes first. The chart is of

@@ -9,7 +9,7 @@ test "a way goes as far as it can, and backs out of dead ends and legs that don'
   })
 
   // Every mark sees every other, and only these legs fit.
-  (legs, expected): (List<(F64, F64)>, List<Int>?) = each(
+  (legs, expected): (List<(F64, F64)>, List<Size>?) = each(
     ([(0.0, 0.2), (0.0, 0.6), (0.2, 1.0), (0.6, 1.0)], [2]),
     ([(0.0, 0.2), (0.0, 0.8), (0.2, 0.6), (0.6, 1.0)], [0, 2]),
     ([(0.0, 0.6), (0.6, 0.2), (0.2, 1.0)], none),

@@ -1,4 +1,14 @@
 // The whole-minute planner, whose turns are at whole minutes of latitude and longitude.
+//
+// A course can have tens of thousands of whole minutes beside it, and it's slow to measure how far
+// a leg strays. So a quick test picks the legs, and only those are measured:
+// 1. minutes.stet lists the *marks*, which are all the whole minutes that are near to the course.
+// 2. corridor.stet draws a wall on each side of the course, on a chart where rhumb legs are
+//    straight. A leg that stays between the walls is a line of *sight*, which is quick to test.
+// 3. way.stet searches for a *way* to the next pole or the end, from mark to mark by sight.
+// 4. Sight only proposes a leg. The search takes it if `fits` then measures it as near enough.
+// 5. The way's legs are added to the plan. Each is measured again, so that the claims here don't
+//    depend on the search, and any turn that isn't needed is dropped.
 
 import ../great_circle { GreatCircleLeg }
 import ../leg { Leg }
