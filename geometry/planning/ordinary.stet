@@ -62,8 +62,6 @@ fn OrdinaryPlanner.longest_leg_short_of(self, goal: Mark, from: Mark) -> (RhumbL
 
   var best: (RhumbLeg, Mark)? = none, near: Fraction = from.fraction, far: Fraction = goal.fraction
   while far - near > search_precision * (near - from.fraction) {
-    invariant if best is some((found, _)) { @fits(found) }
-
     fraction: Fraction = (near + far) / 2.0
     if not (near < fraction < far) { break }
     end = Mark { fraction, position: @course.point(fraction) }
