@@ -65,7 +65,7 @@ demo/main.stet is a longer example, which also compares single legs and crosses 
 | | `crossing(other)` | The Position where two legs cross or touch, or none |
 | A rhumb leg | `bearing()` | The Bearing that it holds |
 | A route | `legs()`, `waypoints()`, `runs()` | Its legs, as `:great_circle(leg)` or `:rhumb(leg)`, its waypoints, and each waypoint's *run*, which is its Length along the route |
-| | `heading_after(length)` | The Bearing at that run |
+| | `heading_after(length)` | The Bearing at that run. At a waypoint or a pole, it's the one that the route leaves on |
 | | `progress(ship)` | The nearest `position`, its `leg` and `run`, the length `to_go`, and the ship's `distance` |
 | | `steering_plan(limit)` | A Route of rhumb legs that keeps this one's waypoints, and adds turns on its great circles to stay within a Length of them |
 | | `steering_plan_in_whole_minutes(limit)` | The same, but the added turns are at whole minutes, beside the great circles |

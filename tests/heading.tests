@@ -51,6 +51,17 @@ test "a leg that's shorter than the allowance keeps its own heading" {
   expect headings_at_waypoints(route) == [90.0, 0.0, 90.0, 90.0]
 }
 
+test "of waypoints that have the same run, the last gives the heading, except at the start" {
+  // After so long a run, the step to the north is too short to change it.
+  long = List.filled_by(1001, at => (0.0, 170.0 * F64(at % 2)))
+  route = rhumbs(Sphere.earth(), long + [(2e-12, 0.0), (2e-12, 1.0)])
+  expect route.runs()[1000] == route.runs()[1001]
+  expect heading(route, moved(route.runs()[1000], each(0.0, -1e-5))) == 90.0
+
+  tiny = rhumbs(Sphere(Length.from_meters(5e-324)), [(0.0, 0.0), (1.0, 0.0), (1.0, 1.0)])
+  expect tiny.length().meters == 0.0 and heading(tiny, tiny.length()) == 0.0
+}
+
 test "a heading is refused for the same distances as a point" {
   route = route_a()
   expect heading(route, moved(route.length(), 2e-9)) == 90.0

@@ -31,13 +31,9 @@ pub fn Route.heading_after(self, distance: Length) -> Bearing fails OutOfRange |
 
   spot = @spot_after(distance)
   match (@turn_at_waypoint(distance, spot.leg), @turn_at_pole(distance)) {
-    (some(waypoint), some(pole)) => if waypoint.gap <= pole.gap {
-      waypoint.heading
-    } else {
-      pole.heading
-    }
+    (some(waypoint), some(pole)) if waypoint.gap <= pole.gap => waypoint.heading
     (some(waypoint), none) => waypoint.heading
-    (none, some(pole)) => pole.heading
+    (_, some(pole)) => pole.heading
     (none, none) => @heading_at(spot)
   }
 }
